@@ -1,0 +1,13 @@
+# Notes
+
+## Open questions
+- **How long may a fragment be?** SPEC.md doesn't say. Here it's 1 to 16 bytes, so that one move of the processor unpacks it. Strings themselves can have any length.
+- **Does "equal exactly when their originals are" cover bytes that `pack` didn't write?** Here it doesn't. `unpack` also reads a longer spelling of a string, such as one that's all escapes, and that spelling isn't equal to the packed one.
+
+## Rules that must always hold
+1. I get back exactly the string that I packed, from its packed bytes and the table alone, however unlike the samples it is.
+2. No shorter bytes would unpack to my string under the same table.
+3. Under one table, two packed strings are equal exactly when their originals are.
+4. A table that I saved and loaded packs and unpacks just as it did before.
+5. A damaged table is refused, and no bytes that I load or unpack crash my program.
+6. A table learned from my samples makes strings like them smaller.
