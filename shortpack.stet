@@ -3,6 +3,7 @@
 pub module
 
 import ./src/format { max_fragment_size, max_fragments }
+import ./src/packer { Packer }
 import ./src/unpacker { Unpacker }
 
 pub type Fragment = format.Fragment
@@ -24,10 +25,10 @@ BadFragments is Shown {
 }
 
 // Up to 255 fragments of 1 to 16 bytes. A fragment's position is its code. A table never changes.
-pub type Table { pub readonly fragments: Fragments, unpacker: Unpacker }
+pub type Table { pub readonly fragments: Fragments, packer: Packer, unpacker: Unpacker }
 
 fn Table.build(take fragments: Fragments) -> Table {
-  Table { unpacker: Unpacker(fragments), fragments }
+  Table { packer: Packer(fragments), unpacker: Unpacker(fragments), fragments }
 }
 
 // Makes a table from fragments that you chose yourself.
@@ -42,6 +43,19 @@ pub fn Table.of(fragments: [[u8]]) -> Table fails BadFragments {
 
   Table.build(checked)
 }
+
+// Returns the shortest encoding of any string. Of several that are as short, it's the one that
+// takes the longest fragment first. Under one table, the results are equal just when the strings
+// are, so you can compare or hash them without unpacking.
+pub fn Table.pack(self, text: [u8]) -> List<u8> {
+  var packed = List<u8>()
+  packed.reserve(text.size)
+  @pack_into(text, edit packed)
+  packed
+}
+
+// Like `pack`, but appends to `out`. Nothing marks where a packed string ends, so keep its size.
+pub fn Table.pack_into(self, text: [u8], edit out: List<u8>) { @packer.pack_into(text, edit out) }
 
 // Returns the string that was packed. For a Text, call `into_text()` on the result.
 pub fn Table.unpack(self, packed: [u8]) -> List<u8> fails BadPacked {
