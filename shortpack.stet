@@ -3,6 +3,7 @@
 pub module
 
 import ./src/format { max_fragment_size, max_fragments }
+import ./src/learner
 import ./src/packer { Packer }
 import ./src/unpacker { Unpacker }
 
@@ -30,6 +31,10 @@ pub type Table { pub readonly fragments: Fragments, packer: Packer, unpacker: Un
 fn Table.build(take fragments: Fragments) -> Table {
   Table { packer: Packer(fragments), unpacker: Unpacker(fragments), fragments }
 }
+
+// Learns a table from strings like those that it will pack. A few thousand are plenty, and the
+// time that it takes grows with their total size. Their order doesn't matter.
+pub fn Table.learn(samples: [[u8]]) -> Table { Table.build(learner.learn(samples)) }
 
 // Makes a table from fragments that you chose yourself.
 pub fn Table.of(fragments: [[u8]]) -> Table fails BadFragments {

@@ -1,0 +1,163 @@
+// Grows a table from sample strings.
+//
+// Each round packs the samples with the table so far, and counts how often each piece is used and
+// which piece follows it. The fragments then compete for the next table with the escaped bytes and
+// with neighbors joined into one, by how many bytes each would save.
+
+import ./format { Fragment, Fragments, escape, max_fragment_size, max_fragments }
+import ./packer { Packer }
+
+const rounds = 32
+
+// Joins that overlap, such as "th" and "he", both count the same bytes as saved, so letting them
+// all in would push out better fragments. The first round admits this many, and each later one
+// fewer, so that the table settles.
+const first_round_joins = 64
+
+// A pair that was seen only once says nothing about other strings.
+const min_pair_count = 2
+
+// A *piece* is a fragment's code, or `literal + byte` for a byte that was escaped.
+const literal = 256
+const piece_count = 512
+
+type Piece = Int where 0 <= it < piece_count
+
+pub fn learn(samples: [[u8]]) -> Fragments {
+  var survey = Survey([], samples)
+  var best = survey.next_table(0), best_size = survey.packed_size
+  for round in 0..rounds {
+    next = survey.next_table(first_round_joins * (rounds - round) / rounds)
+    if next == survey.fragments { break }
+    survey = Survey(next, samples)
+
+    // Savings are estimates, so a round can make the table worse.
+    if survey.packed_size <= best_size {
+      (best, best_size) = (survey.next_table(0), survey.packed_size)
+    }
+  }
+
+  best
+}
+
+type Candidate { fragment: Fragment, saving: Int }
+
+// Keeps the `count` that save most. Ties go by the bytes, so the samples' order doesn't matter.
+fn keep_best(edit candidates: List<Candidate>, count: Size) {
+  candidates.sort_by(candidate => (-candidate.saving, candidate.fragment[..]))
+  candidates.truncate(count)
+}
+
+// What happened when the samples were packed with one table.
+type Survey {
+  fragments: Fragments,
+  packer: Packer,
+  packed_size: Int = 0,
+  piece_uses: [Int; piece_count] = [0; piece_count],
+
+  // This goes by `first * piece_count + second`. `frequent_pairs` lists those that may be joined.
+  pair_uses: List<Int>,
+  frequent_pairs: List<(Piece, Piece)> = [],
+}
+
+fn Survey.new(take fragments: Fragments, samples: [[u8]]) -> Survey {
+  pair_uses = List.filled(piece_count * piece_count, 0)
+  var survey = Survey { packer: Packer(fragments), fragments, pair_uses }, packed = List<u8>()
+  for sample in samples {
+    packed.clear()
+    survey.packer.pack_into(sample, edit packed)
+    survey.count(packed)
+  }
+
+  survey
+}
+
+fn Survey.count(edit self, packed: [u8]) {
+  @packed_size += packed.size
+  var at: Size = 0, previous: Piece? = none
+  while at < packed.size {
+    piece: Piece = if packed[at] == escape { literal + Int(packed[at + 1]) } else { packed[at] }
+    at += price(piece)
+    @piece_uses[piece] += 1
+    if previous is some(first) {
+      edit count = @pair_uses[first * piece_count + piece]
+      count += 1
+      if count == min_pair_count { @frequent_pairs.push((first, piece)) }
+    }
+
+    previous = piece
+  }
+}
+
+// The number of packed bytes that a piece takes.
+fn price(piece: Piece) -> Int {
+  if piece >= literal { 2 } else { 1 }
+}
+
+fn Survey.bytes_of(self, piece: Piece) -> List<u8> {
+  if piece >= literal { [u8(piece - literal)] } else { @fragments[piece] }
+}
+
+// The fragments that should save most, of which at most `max_joins` are newly joined.
+fn Survey.next_table(self, max_joins: Size) -> Fragments {
+  var candidates = @joins()
+  keep_best(edit candidates, max_joins)
+  candidates.append(@long_fragments())
+  candidates.append(@single_bytes())
+  keep_best(edit candidates, max_fragments)
+  candidates.map(candidate => candidate.fragment)
+}
+
+// None of these is in the table yet, or the packer would have used it in place of the pair.
+fn Survey.joins(self) -> List<Candidate> {
+  var savings = Map<Fragment, Int>()
+  for (first, second) in @frequent_pairs {
+    joined = @bytes_of(first) + @bytes_of(second)
+    if joined.size > max_fragment_size { continue }
+    saved_each = price(first) + price(second) - 1
+    savings.get_or_insert(joined, 0) += @pair_uses[first * piece_count + second] * saved_each
+  }
+
+  savings.map((fragment, saving) => Candidate { fragment, saving })
+}
+
+// The table's fragments of two or more bytes, apart from those that were never used.
+fn Survey.long_fragments(self) -> List<Candidate> {
+  var candidates = List<Candidate>()
+  for code, fragment in @fragments {
+    count = @piece_uses[code]
+    if fragment.size > 1 and count > 0 {
+      candidates.push(Candidate { fragment, saving: count * (@size_without(fragment) - 1) })
+    }
+  }
+
+  candidates
+}
+
+// How many packed bytes a fragment would take if it had to be spelled with the others.
+fn Survey.size_without(self, fragment: Fragment) -> Int {
+  var least = 2 * fragment.size, packed = List<u8>()
+  for cut in 1..fragment.size {
+    packed.clear()
+    @packer.pack_into(fragment[..cut], edit packed)
+    @packer.pack_into(fragment[cut..], edit packed)
+    least = min(least, packed.size)
+  }
+
+  least
+}
+
+// Every byte that's in the samples. A code for one saves an escape each time that it stands alone.
+// One that never does still fills spare room, since it may stand alone in other strings.
+fn Survey.single_bytes(self) -> List<Candidate> {
+  var savings = Map<u8, Int>()
+  for piece, count in @piece_uses {
+    if count == 0 { continue }
+    bytes = @bytes_of(piece)
+    for byte in bytes {
+      savings.get_or_insert(byte, 0) += if bytes.size == 1 { count } else { 0 }
+    }
+  }
+
+  savings.map((byte, saving) => Candidate { fragment: [byte], saving })
+}
