@@ -5,6 +5,7 @@ pub module
 import ./src/format { max_fragment_size, max_fragments }
 import ./src/learner
 import ./src/packer { Packer }
+import ./src/saved
 import ./src/unpacker { Unpacker }
 
 pub type Fragment = format.Fragment
@@ -12,6 +13,7 @@ pub type Fragment = format.Fragment
 pub type Fragments = format.Fragments
 
 pub type BadPacked = unpacker.BadPacked
+pub type BadTable = saved.BadTable
 
 // `too_many` has the number of fragments, and `bad_size` has the position of the one at fault.
 pub type BadFragments = too_many(Size) | bad_size(Size)
@@ -73,3 +75,9 @@ pub fn Table.unpack(self, packed: [u8]) -> List<u8> fails BadPacked {
 pub fn Table.unpack_into(self, packed: [u8], edit out: List<u8>) fails BadPacked {
   @unpacker.unpack_into(packed, edit out)
 }
+
+// Returns the table as bytes that `load` reads. There are at most 4,344 of them.
+pub fn Table.save(self) -> List<u8> { saved.write(@fragments) }
+
+// Reads a table that was saved, which then packs and unpacks just as the original does.
+pub fn Table.load(bytes: [u8]) -> Table fails BadTable { Table.build(saved.read(bytes)) }

@@ -1,0 +1,64 @@
+import crc
+import shortpack { Fragments, Table }
+
+// Tables that users have saved must go on loading. The checksum here came from Python's zlib.
+const version_1: [u8] = ['S', 'P', 'K', 1, 2, 4, 'w', 'w', 'w', '.', 1, 'a', 0x2b, 0xca, 0x85, 0x35]
+
+test "the saved form, worked by hand" {
+  expect Table.of(["www.", "a"]).save() == version_1
+  expect Table.load(version_1).unpack([0, 1]) == "www.a".bytes
+}
+
+test "a loaded table packs and unpacks as the original does" (
+  fragments: Fragments,
+  more: List<u8>,
+) {
+  table = Table.of(fragments.map(fragment => fragment[..]))
+  loaded = Table.load(table.save())
+  text = fragments.flat_map(fragment => copy fragment[..]) + more
+  expect loaded.fragments == fragments
+  expect loaded.pack(text) == table.pack(text)
+  expect loaded.unpack(table.pack(text)) == text
+}
+
+test "the smallest and the largest table" {
+  expect Table.load(Table.of([]).save()).fragments.is_empty()
+
+  words = List.filled_by(255, code => List.filled(16, u8(code)))
+  largest = Table.of(words.map(word => word[..]))
+  expect largest.save().size == 4344
+  expect Table.load(largest.save()).fragments == largest.fragments
+}
+
+test "a table with any bit changed is refused" {
+  at = each(0..version_1.size)
+  var changed = copy version_1
+  changed[at] ^= u8(1) << each(0..8)
+  match at {
+    0..=2 => expect Table.load(changed) fails :not_a_table
+    3 => expect Table.load(changed) fails :unknown_version(_)
+    else => expect Table.load(changed) fails :damaged
+  }
+}
+
+test "a table that's cut short or has more after it is refused" {
+  for size in 0..3 { expect Table.load(version_1[..size]) fails :not_a_table }
+  for size in 3..version_1.size { expect Table.load(version_1[..size]) fails :damaged }
+  expect Table.load(concat([version_1, [0]])) fails :damaged
+}
+
+// `body` is the count and the fragments.
+fn with_checksum(body: [u8]) -> List<u8> {
+  var bytes = concat(["SPK", [1], body])
+  bytes.put_le32(crc.crc32(0, bytes))
+  bytes
+}
+
+test "nonsense with the right checksum is refused" {
+  expect Table.load(with_checksum([1, 1, 'a'])).fragments.size == 1
+  expect Table.load(with_checksum([2, 1, 'a'])) fails :damaged
+  expect Table.load(with_checksum([0, 1, 'a'])) fails :damaged
+  expect Table.load(with_checksum([1, 2, 'a'])) fails :damaged
+  expect Table.load(with_checksum([1, 0])) fails :damaged
+  expect Table.load(with_checksum(concat([[1, 17], "0123456789abcdefg"]))) fails :damaged
+}
