@@ -1,0 +1,32 @@
+// Runs the package on far more data than the other tests do.
+import random
+import shortpack { Table }
+
+fn check(holds: Bool, problem: Str) {
+  if not holds { panic("{problem}") }
+}
+
+fn main() {
+  var rng = random.new(1)
+  urls = List.filled_by(200_000, _ => {
+    "https://shop{rng.below(50)}.example.com/orders/{rng.below(1_000_000)}?page={rng.below(9)}"
+  })
+
+  table = Table.load(Table.learn(urls[..10_000].map(url => url.bytes)).save())
+  packed = urls.map(url => table.pack(url))
+  for at, url in urls {
+    check(table.unpack(packed[at]) == url.bytes, "a URL didn't read back")
+  }
+
+  check(Set.of(packed).size == Set.of(urls).size, "packing changed which URLs are equal")
+  check(packed.sum(each => each.size) * 4 < urls.sum(url => url.size), "the URLs hardly shrank")
+
+  // One string of about 10 MB that suits the table, and one that doesn't.
+  long = urls.join("")
+  packed_long = table.pack(long)
+  check(table.unpack(packed_long) == long.bytes, "the long string didn't read back")
+  check(packed_long.size <= packed.sum(each => each.size), "the whole is longer than its parts")
+
+  noise = rng.bytes(10_000_000)
+  check(table.unpack(table.pack(noise)) == noise, "the noise didn't read back")
+}
