@@ -29,8 +29,11 @@ BadFragments is Shown {
 
 // Up to 255 fragments of 1 to 16 bytes. A fragment's position is its code. A table never changes.
 pub type Table { pub readonly fragments: Fragments, packer: Packer, unpacker: Unpacker }
+  claim @unpacker.fragments == @fragments
 
 fn Table.build(take fragments: Fragments) -> Table {
+  claim result.fragments == fragments
+
   Table { packer: Packer(fragments), unpacker: Unpacker(fragments), fragments }
 }
 
@@ -40,6 +43,9 @@ pub fn Table.learn(samples: [[u8]]) -> Table { Table.build(learner.learn(samples
 
 // Makes a table from fragments that you chose yourself.
 pub fn Table.of(fragments: [[u8]]) -> Table fails BadFragments {
+  claim succeeds == (fragments.size <= 255 and every each in fragments { 1 <= each.size <= 16 })
+  claim if succeeds { result.fragments == fragments }
+
   if fragments.size > max_fragments { fail :too_many(fragments.size) }
 
   var checked = List<Fragment>()
@@ -66,6 +72,9 @@ pub fn Table.pack_into(self, text: [u8], edit out: List<u8>) { @packer.pack_into
 
 // Returns the string that was packed. For a Text, call `into_text()` on the result.
 pub fn Table.unpack(self, packed: [u8]) -> List<u8> fails BadPacked {
+  claim succeeds == format.is_packed(@fragments, packed)
+  claim if succeeds { result == format.unpacked(@fragments, packed) }
+
   var text = List<u8>()
   @unpack_into(packed, edit text)
   text
@@ -73,6 +82,9 @@ pub fn Table.unpack(self, packed: [u8]) -> List<u8> fails BadPacked {
 
 // Like `unpack`, but appends to `out`, which is left as it was if the call fails.
 pub fn Table.unpack_into(self, packed: [u8], edit out: List<u8>) fails BadPacked {
+  claim succeeds == format.is_packed(@fragments, packed)
+  claim out == if succeeds { old out + format.unpacked(@fragments, packed) } else { old out }
+
   @unpacker.unpack_into(packed, edit out)
 }
 

@@ -1,6 +1,8 @@
 // Turns packed bytes back into the string that they stand for.
 
-import ./format { Fragments, FragmentSize, escape, max_fragment_size }
+import ./format {
+  Fragment, Fragments, FragmentSize, escape, is_packed, max_fragment_size, unpacked,
+}
 
 // Why some bytes aren't a packed string. Each case has the offset of the byte at fault.
 pub type BadPacked = unknown_code(Size) | unfinished_escape(Size)
@@ -17,25 +19,38 @@ BadPacked is Shown {
 // Copying a whole block and cutting off the padding is twice as fast as copying `size` bytes.
 type Padded { block: [u8; max_fragment_size], size: FragmentSize }
 
-pub type Unpacker { fragments: List<Padded> }
+fn Padded.new(fragment: Fragment) -> Padded {
+  claim result.block[..result.size] == fragment
+
+  var block = [u8(0); max_fragment_size]
+  block[..fragment.size].copy_from(fragment)
+  Padded { block, size: u8(fragment.size) }
+}
+
+pub type Unpacker { pub readonly fragments: ProofOnly<Fragments>, padded: List<Padded> }
+  claim @padded.size == @fragments.size
+  claim every code, padded in @padded { padded.block[..padded.size] == @fragments[code] }
 
 pub fn Unpacker.new(fragments: Fragments) -> Unpacker {
-  Unpacker {
-    fragments: fragments.map(fragment => {
-      var block = [u8(0); max_fragment_size]
-      block[..fragment.size].copy_from(fragment)
-      Padded { block, size: u8(fragment.size) }
-    }),
-  }
+  claim result.fragments == fragments
+
+  Unpacker { fragments: proof_only(fragments), padded: fragments.map(fragment => Padded(fragment)) }
 }
 
 // Appends the unpacked string to `out`, which is left as it was if the call fails.
 pub fn Unpacker.unpack_into(self, packed: [u8], edit out: List<u8>) fails BadPacked {
+  claim succeeds == is_packed(@fragments, packed)
+  claim out == if succeeds { old out + unpacked(@fragments, packed) } else { old out }
+
   start = out.size
   var at: Size = 0
   while at < packed.size {
+    invariant at <= packed.size and start <= out.size and out[..start] == old out
+    invariant is_packed(@fragments, packed[at..]) == is_packed(@fragments, packed)
+    invariant out + unpacked(@fragments, packed[at..]) == old out + unpacked(@fragments, packed)
+
     code = packed[at]
-    if @fragments.get(code) is some(fragment) {
+    if @padded.get(code) is some(fragment) {
       end = out.size + fragment.size
       out.extend(fragment.block)
       out.truncate(end)
