@@ -4,8 +4,8 @@ import ./format { Fragment }
 fn tails_along(fragments: Fragments, text: [u8]) -> List<List<u8>> {
   matcher = Matcher(fragments)
   var state = at_end, found = List<List<u8>>()
-  for byte in reverse text {
-    state = matcher.step_back(state, byte)
+  for at in reverse 0..text.size {
+    state = matcher.step_back(state, text, at)
     found.push(matcher.tails[state])
   }
 

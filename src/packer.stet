@@ -80,7 +80,7 @@ fn Packer.make_plan(self, text: [u8], edit plan: [u8]) {
   // The packed size of the rest of the text from each of the next 16 positions, as a rank.
   var ahead = [0; max_fragment_size], state = at_end
   for at in reverse 0..text.size {
-    state = @matcher.step_back(state, text[at])
+    state = @matcher.step_back(state, text, at)
     best = @moves[state].best_rank(ahead, at)
     plan[at] = u8(best % 256)
     ahead[at % max_fragment_size] = best - best % rank_per_byte
