@@ -29,7 +29,7 @@ BadFragments is Shown {
 
 // Up to 255 fragments of 1 to 16 bytes. A fragment's position is its code. A table never changes.
 pub type Table { pub readonly fragments: Fragments, packer: Packer, unpacker: Unpacker }
-  claim @unpacker.fragments == @fragments
+  claim @packer.fragments == @fragments and @unpacker.fragments == @fragments
 
 fn Table.build(take fragments: Fragments) -> Table {
   claim result.fragments == fragments
@@ -61,6 +61,8 @@ pub fn Table.of(fragments: [[u8]]) -> Table fails BadFragments {
 // takes the longest fragment first. Under one table, the results are equal just when the strings
 // are, so you can compare or hash them without unpacking.
 pub fn Table.pack(self, text: [u8]) -> List<u8> {
+  claim result == format.encoding(@fragments, text)
+
   var packed = List<u8>()
   packed.reserve(text.size)
   @pack_into(text, edit packed)
@@ -68,7 +70,11 @@ pub fn Table.pack(self, text: [u8]) -> List<u8> {
 }
 
 // Like `pack`, but appends to `out`. Nothing marks where a packed string ends, so keep its size.
-pub fn Table.pack_into(self, text: [u8], edit out: List<u8>) { @packer.pack_into(text, edit out) }
+pub fn Table.pack_into(self, text: [u8], edit out: List<u8>) {
+  claim out == old out + format.encoding(@fragments, text)
+
+  @packer.pack_into(text, edit out)
+}
 
 // Returns the string that was packed. For a Text, call `into_text()` on the result.
 pub fn Table.unpack(self, packed: [u8]) -> List<u8> fails BadPacked {

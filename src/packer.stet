@@ -4,8 +4,12 @@
 // of the string to its start. At each position it tries every fragment that starts there, followed
 // by the best encoding of the rest, which it already knows.
 
-import ./format { Fragments, FragmentSize, escape, max_fragment_size }
-import ./matcher { Matcher, at_end }
+part proofs/packer
+
+import ./format {
+  Fragments, FragmentSize, best_code, covered, encoding, escape, fits, max_fragment_size,
+}
+import ./matcher { Matcher, at_end, is_longest }
 
 // A *rank* is one number that orders the ways to encode a string, with the best lowest. It goes by
 // the packed size, then by the longest first fragment, and then by the lowest first code, which is
@@ -27,11 +31,34 @@ fn Move.new(code: u8, size: FragmentSize) -> Move {
 // that many with escapes, and trying them takes no branch that depends on the string.
 type Moves { common: [Move; 4], rare: List<Move> }
 
-// `codes` has each fragment's lowest code.
-fn Moves.new(tail: [u8], codes: Map<List<u8>, u8>) -> Moves {
+// Each fragment's lowest code.
+type Codes { fragments: ProofOnly<Fragments>, by_text: Map<List<u8>, u8> }
+  claim are_lowest_codes(@fragments, @by_text, @fragments.size)
+
+fn Codes.new(fragments: Fragments) -> Codes {
+  claim result.fragments == fragments
+
+  var by_text = Map<List<u8>, u8>()
+  for code, fragment in fragments {
+    invariant are_lowest_codes(fragments, by_text, code)
+
+    if not by_text.has(fragment) { by_text[fragment] = u8(code) }
+  }
+
+  Codes { fragments: proof_only(fragments), by_text }
+}
+
+fn Moves.new(tail: [u8], codes: Codes) -> Moves {
+  claim result.are_open(codes.fragments, tail)
+  claim result.miss_none(codes.fragments, tail, max_fragment_size + 1)
+
   var moves = Moves { common: [Move(escape, 1); 4], rare: [] }, count: Size = 1
   for size in 1..min(tail.size, max_fragment_size) + 1 {
-    code = codes.get(tail[..size]) else continue
+    invariant moves.are_open(codes.fragments, tail)
+    invariant moves.miss_none(codes.fragments, tail, size)
+    invariant 1 <= count <= 4 and every slot in count..4 { moves.common[slot] == Move(escape, 1) }
+
+    code = codes.by_text.get(tail[..size]) else continue
     move = Move(code, u8(size))
     if size == 1 {
       moves.common[0] = move  // This always beats the escape.
@@ -47,21 +74,42 @@ fn Moves.new(tail: [u8], codes: Map<List<u8>, u8>) -> Moves {
 }
 
 // `moves` goes by state, and `sizes` has the number of bytes that each code covers.
-pub type Packer { matcher: Matcher, moves: List<Moves>, sizes: [FragmentSize; 256] }
+pub type Packer {
+  pub readonly fragments: ProofOnly<Fragments>,
+  matcher: Matcher,
+  moves: List<Moves>,
+  sizes: [FragmentSize; 256],
+}
+  claim every fragment in @fragments { @matcher.tails.has(fragment) }
+  claim every code, size in @sizes { size == covered(@fragments, u8(code)) }
+  claim @moves.size == @matcher.tails.size
+  claim every state, tail in @matcher.tails {
+    @moves[state].are_open(@fragments, tail)
+      and @moves[state].miss_none(@fragments, tail, max_fragment_size + 1)
+  }
 
 pub fn Packer.new(fragments: Fragments) -> Packer {
-  var codes = Map<List<u8>, u8>(), sizes: [FragmentSize; 256] = [1; 256]
+  claim result.fragments == fragments
+
+  var sizes: [FragmentSize; 256] = [1; 256]
   for code, fragment in fragments {
-    if not codes.has(fragment) { codes[fragment] = u8(code) }
+    invariant every each, size in sizes {
+      size == if each < code { fragments[each].size } else { 1 }
+    }
+
     sizes[code] = u8(fragment.size)
   }
 
   matcher = Matcher(fragments)
-  Packer { moves: matcher.tails.map(tail => Moves(tail, codes)), matcher, sizes }
+  codes = Codes(fragments)
+  moves = matcher.tails.map(tail => Moves(tail, codes))
+  Packer { fragments: proof_only(fragments), matcher, moves, sizes }
 }
 
 // Appends the packed string to `out`.
 pub fn Packer.pack_into(self, text: [u8], edit out: List<u8>) {
+  claim out == old out + encoding(@fragments, text)
+
   if text.size <= short_size {
     var plan = [u8(0); short_size]
     @make_plan(text, edit plan[..text.size])
@@ -76,21 +124,35 @@ pub fn Packer.pack_into(self, text: [u8], edit out: List<u8>) {
 // Sets `plan[at]` to the code that the best encoding of `text[at..]` begins with.
 fn Packer.make_plan(self, text: [u8], edit plan: [u8]) {
   require plan.size == text.size
+  claim is_plan(@fragments, text, plan, 0)
 
   // The packed size of the rest of the text from each of the next 16 positions, as a rank.
   var ahead = [0; max_fragment_size], state = at_end
   for at in reverse 0..text.size {
+    invariant is_longest(@matcher.tails, state, text[at..])
+    invariant is_plan(@fragments, text, plan, at)
+    invariant looks_ahead(@fragments, text, ahead, at)
+    invariant every rank in ahead { 0 <= rank <= 2 * rank_per_byte * (text.size - at) }
+
     state = @matcher.step_back(state, text, at)
     best = @moves[state].best_rank(ahead, at)
+    proof lowest_rank_is_best(self, text, at, state, ahead, best)
     plan[at] = u8(best % 256)
     ahead[at % max_fragment_size] = best - best % rank_per_byte
   }
 }
 
 inline fn Moves.best_rank(self, ahead: [Int; max_fragment_size], at: Size) -> Int {
+  claim @has_lowest(ahead, at, result, @rare.size)
+
   var best = @common[0].rank_at(ahead, at)
   for slot in 1..4 { best = min(best, @common[slot].rank_at(ahead, at)) }
-  for move in @rare { best = min(best, move.rank_at(ahead, at)) }
+  for done, move in @rare {
+    invariant @has_lowest(ahead, at, best, done)
+
+    best = min(best, move.rank_at(ahead, at))
+  }
+
   best
 }
 
@@ -100,9 +162,14 @@ inline fn Move.rank_at(self, ahead: [Int; max_fragment_size], at: Size) -> Int {
 
 fn Packer.follow_plan(self, text: [u8], plan: [u8], edit out: List<u8>) {
   require plan.size == text.size
+  proved require is_plan(@fragments, text, plan, 0)
+  claim out == old out + encoding(@fragments, text)
 
   var at: Size = 0
   while at < text.size {
+    invariant at <= text.size
+    invariant out + encoding(@fragments, text[at..]) == old out + encoding(@fragments, text)
+
     code = plan[at]
     out.push(code)
     if code == escape { out.push(text[at]) }
