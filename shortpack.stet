@@ -95,7 +95,18 @@ pub fn Table.unpack_into(self, packed: [u8], edit out: List<u8>) fails BadPacked
 }
 
 // Returns the table as bytes that `load` reads. There are at most 4,344 of them.
-pub fn Table.save(self) -> List<u8> { saved.write(@fragments) }
+pub fn Table.save(self) -> List<u8> {
+  claim saved.is_saved(result, @fragments)
+
+  saved.write(@fragments)
+}
 
 // Reads a table that was saved, which then packs and unpacks just as the original does.
-pub fn Table.load(bytes: [u8]) -> Table fails BadTable { Table.build(saved.read(bytes)) }
+pub fn Table.load(bytes: [u8]) -> Table fails BadTable {
+  claim if succeeds { saved.is_saved(bytes, result.fragments) }
+  claim every fragments: Fragments {
+    if saved.is_saved(bytes, fragments) { succeeds and result.fragments == fragments }
+  }
+
+  Table.build(saved.read(bytes))
+}

@@ -30,10 +30,14 @@ BadTable is Shown {
 }
 
 pub fn write(fragments: Fragments) -> List<u8> {
+  claim is_saved(result, fragments)
+
   var out = copy magic.bytes
   out.push(version)
   out.push(u8(fragments.size))
-  for fragment in fragments {
+  for code, fragment in fragments {
+    invariant out == header(fragments) + listed(fragments[..code])
+
     out.push(u8(fragment.size))
     out.extend(fragment)
   }
@@ -43,6 +47,11 @@ pub fn write(fragments: Fragments) -> List<u8> {
 }
 
 pub fn read(saved: [u8]) -> Fragments fails BadTable {
+  claim if succeeds { is_saved(saved, result) }
+  claim every fragments: Fragments {
+    if is_saved(saved, fragments) { succeeds and result == fragments }
+  }
+
   if not saved.starts_with(magic) { fail :not_a_table }
   if saved.size < header_size + checksum_size { fail :damaged }
   if saved[3] != version { fail :unknown_version(saved[3]) }
@@ -54,8 +63,22 @@ pub fn read(saved: [u8]) -> Fragments fails BadTable {
 
 // Returns none unless `body` holds just that many fragments.
 fn read_fragments(body: [u8], count: u8) -> Fragments? {
+  claim if result is some(found) { found.size == count and body == listed(found) }
+  claim every original: Fragments {
+    if original.size == count and body == listed(original) {
+      result is some(found) and found == original
+    }
+  }
+
   var fragments = List<Fragment>(), rest = body
-  for _ in 0..count {
+  for code in 0..count {
+    invariant fragments.size == code and body == listed(fragments) + rest
+    invariant every original: Fragments {
+      if original.size == count and body == listed(original) {
+        fragments == original[..code] and rest == listed(original[code..])
+      }
+    }
+
     size = Int(try rest.first())
     if not (1 <= size <= max_fragment_size and size < rest.size) { return none }
     fragments.push(copy rest[1..1 + size])
@@ -63,4 +86,38 @@ fn read_fragments(body: [u8], count: u8) -> Fragments? {
   }
 
   if rest.is_empty() { fragments } else { none }
+}
+
+// The rest of this file defines the saved form for the claims.
+
+pub spec fn is_saved(saved: [u8], fragments: Fragments) -> Bool {
+  has_checksum(saved)
+    and saved[..saved.size - checksum_size] == header(fragments) + listed(fragments)
+}
+
+spec fn header(fragments: Fragments) -> [u8] { magic.bytes + [version, u8(fragments.size)] }
+
+spec fn listed(fragments: [Fragment]) -> [u8] {
+  fragments.flat_map(fragment => [u8(fragment.size)] + fragment)
+}
+
+pub spec fn has_checksum(saved: [u8]) -> Bool {
+  end = saved.size - checksum_size
+  end >= 0 and little_endian(saved[end..]) == crc.crc32_of(0, saved[..end])
+}
+
+// Two copies that differ in just one byte can't both have the right checksum.
+pub proof fn change_is_noticed(saved: [u8], at: Int, byte: u8) {
+  require has_checksum(saved), 0 <= at < saved.size, byte != saved[at]
+  claim not has_checksum(saved.with_item_at(at, byte))
+
+  end = saved.size - checksum_size
+  changed = saved.with_item_at(at, byte)
+  if at < end {
+    crc.crc32_shows_change(0, saved[..end], at, byte)
+    prove changed[..end] == saved[..end].with_item_at(at, byte) and changed[end..] == saved[end..]
+  } else {
+    prove changed[..end] == saved[..end]
+    prove little_endian(changed[end..]) != little_endian(saved[end..]) by { unfold little_endian 5 }
+  }
 }

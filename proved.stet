@@ -1,0 +1,49 @@
+// The package's promises, in terms of the calls that a user makes. Each is proved for every table.
+// This file has no "pub module" line, so users can't import it.
+
+import ./shortpack { Table }
+import ./src/format
+import ./src/saved
+
+pub proof fn any_string_round_trips(table: Table, text: [u8]) {
+  claim table.unpack(table.pack(text)) == text
+
+  format.encoding_unpacks(table.fragments, text)
+}
+
+pub proof fn nothing_shorter_unpacks_to_it(table: Table, other: [u8]) {
+  claim if table.unpack(other) returns text { table.pack(text).size <= other.size }
+
+  if format.is_packed(table.fragments, other) {
+    format.encoding_is_shortest(table.fragments, other)
+  }
+}
+
+pub proof fn no_string_more_than_doubles(table: Table, text: [u8]) {
+  claim table.pack(text).size <= 2 * text.size
+
+  format.encoding_at_most_doubles(table.fragments, text)
+}
+
+pub proof fn equal_just_when_originals_are(table: Table, one: [u8], other: [u8]) {
+  claim (table.pack(one) == table.pack(other)) == (one == other)
+
+  format.encoding_unpacks(table.fragments, one)
+  format.encoding_unpacks(table.fragments, other)
+}
+
+pub proof fn saving_changes_nothing(table: Table, text: [u8]) {
+  claim Table.load(table.save()).fragments == table.fragments
+  claim Table.load(table.save()).pack(text) == table.pack(text)
+  claim Table.load(table.save()).unpack(table.pack(text)) == text
+
+  format.encoding_unpacks(table.fragments, text)
+}
+
+pub proof fn a_changed_byte_is_refused(table: Table, bytes: [u8], at: Size, byte: u8) {
+  require at < table.save().size, byte != table.save()[at]
+  require bytes == table.save().with_item_at(at, byte)
+  claim Table.load(bytes) fails _
+
+  saved.change_is_noticed(table.save(), at, byte)
+}
