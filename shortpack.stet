@@ -43,6 +43,8 @@ pub fn Table.learn(samples: [[u8]]) -> Table { Table.build(learner.learn(samples
 
 // Makes a table from fragments that you chose yourself.
 pub fn Table.of(fragments: [[u8]]) -> Table fails BadFragments {
+  claim never panics
+  claim terminates
   claim succeeds == (fragments.size <= 255 and every each in fragments { 1 <= each.size <= 16 })
   claim if succeeds { result.fragments == fragments }
 
@@ -61,6 +63,8 @@ pub fn Table.of(fragments: [[u8]]) -> Table fails BadFragments {
 // takes the longest fragment first. Under one table, the results are equal just when the strings
 // are, so you can compare or hash them without unpacking.
 pub fn Table.pack(self, text: [u8]) -> List<u8> {
+  claim never panics
+  claim terminates
   claim result == format.encoding(@fragments, text)
 
   var packed = List<u8>()
@@ -71,6 +75,8 @@ pub fn Table.pack(self, text: [u8]) -> List<u8> {
 
 // Like `pack`, but appends to `out`. Nothing marks where a packed string ends, so keep its size.
 pub fn Table.pack_into(self, text: [u8], edit out: List<u8>) {
+  claim never panics
+  claim terminates
   claim out == old out + format.encoding(@fragments, text)
 
   @packer.pack_into(text, edit out)
@@ -78,6 +84,8 @@ pub fn Table.pack_into(self, text: [u8], edit out: List<u8>) {
 
 // Returns the string that was packed. For a Text, call `into_text()` on the result.
 pub fn Table.unpack(self, packed: [u8]) -> List<u8> fails BadPacked {
+  claim never panics
+  claim terminates
   claim succeeds == format.is_packed(@fragments, packed)
   claim if succeeds { result == format.unpacked(@fragments, packed) }
 
@@ -88,6 +96,8 @@ pub fn Table.unpack(self, packed: [u8]) -> List<u8> fails BadPacked {
 
 // Like `unpack`, but appends to `out`, which is left as it was if the call fails.
 pub fn Table.unpack_into(self, packed: [u8], edit out: List<u8>) fails BadPacked {
+  claim never panics
+  claim terminates
   claim succeeds == format.is_packed(@fragments, packed)
   claim out == if succeeds { old out + format.unpacked(@fragments, packed) } else { old out }
 
@@ -96,6 +106,8 @@ pub fn Table.unpack_into(self, packed: [u8], edit out: List<u8>) fails BadPacked
 
 // Returns the table as bytes that `load` reads. There are at most 4,344 of them.
 pub fn Table.save(self) -> List<u8> {
+  claim never panics
+  claim terminates
   claim saved.is_saved(result, @fragments)
 
   saved.write(@fragments)
@@ -103,6 +115,8 @@ pub fn Table.save(self) -> List<u8> {
 
 // Reads a table that was saved, which then packs and unpacks just as the original does.
 pub fn Table.load(bytes: [u8]) -> Table fails BadTable {
+  claim never panics
+  claim terminates
   claim if succeeds { saved.is_saved(bytes, result.fragments) }
   claim every fragments: Fragments {
     if saved.is_saved(bytes, fragments) { succeeds and result.fragments == fragments }
