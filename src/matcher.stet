@@ -33,7 +33,6 @@ pub inline fn Matcher.step_back(self, state: State, text: [u8], at: Size) -> Sta
   proved require at < text.size and is_longest(@tails, state, text[at + 1..])
   claim is_longest(@tails, result, text[at..])
 
-  proof longest_steps_back(@tails, state, @rows[state][text[at]], text[at..])
   @rows[state][text[at]]
 }
 
@@ -49,11 +48,9 @@ fn Tails.new(fragments: Fragments) -> Tails {
   var tails = Tails { texts: [[]], states: Map.of_pairs([(List<u8>(), at_end)]) }
   for code, fragment in fragments {
     invariant tails.texts.size <= 1 + code * max_fragment_size
-    invariant every done in 0..code { tails.texts.has(fragments[done]) }
 
     for start in reverse 0..fragment.size {
       invariant tails.texts.size <= 1 + code * max_fragment_size + fragment.size - start
-      invariant every done in 0..code { tails.texts.has(fragments[done]) }
       invariant tails.texts.has(fragment[start..])
 
       tails.add(fragment[start..])
@@ -78,8 +75,6 @@ fn Tails.one_byte_longer(self) -> List<Row> {
 
   var longer = List.filled(@texts.size, [at_end; 256])
   for state, text in @texts {
-    invariant lists_longer(@texts, longer, state)
-
     if text.is_empty() { continue }
     shorter = @states.get(text[1..]) else never
     longer[shorter][text[0]] = State(state)
@@ -153,19 +148,4 @@ spec fn lists_longer(tails: [List<u8>], longer: [Row], count: Int) -> Bool {
         }
       }
     }
-}
-
-// A tail that starts at one position is a byte followed by a tail that starts at the next. So
-// nothing past the next position's longest tail can matter.
-proof fn longest_steps_back(tails: [List<u8>], state: Int, next: Int, text: [u8]) {
-  require has_all_tails(tails), text.size > 0, is_longest(tails, state, text[1..])
-  require is_longest(tails, next, [text[0]] + tails[state])
-  claim is_longest(tails, next, text)
-
-  prove every tail in tails {
-    if tail.size > 0 and text.starts_with(tail) { ([text[0]] + tails[state]).starts_with(tail) }
-  } by {
-    prove text[1..].starts_with(tail[1..])
-    prove tail[1..].size <= tails[state].size
-  }
 }

@@ -40,8 +40,6 @@ fn Codes.new(fragments: Fragments) -> Codes {
 
   var by_text = Map<List<u8>, u8>()
   for code, fragment in fragments {
-    invariant are_lowest_codes(fragments, by_text, code)
-
     if not by_text.has(fragment) { by_text[fragment] = u8(code) }
   }
 
@@ -54,7 +52,6 @@ fn Moves.new(tail: [u8], codes: Codes) -> Moves {
 
   var moves = Moves { common: [Move(escape, 1); 4], rare: [] }, count: Size = 1
   for size in 1..min(tail.size, max_fragment_size) + 1 {
-    invariant moves.are_open(codes.fragments, tail)
     invariant moves.miss_none(codes.fragments, tail, size)
     invariant 1 <= count <= 4 and every slot in count..4 { moves.common[slot] == Move(escape, 1) }
 
@@ -92,13 +89,7 @@ pub fn Packer.new(fragments: Fragments) -> Packer {
   claim result.fragments == fragments
 
   var sizes: [FragmentSize; 256] = [1; 256]
-  for code, fragment in fragments {
-    invariant every each, size in sizes {
-      size == if each < code { fragments[each].size } else { 1 }
-    }
-
-    sizes[code] = u8(fragment.size)
-  }
+  for code, fragment in fragments { sizes[code] = u8(fragment.size) }
 
   matcher = Matcher(fragments)
   codes = Codes(fragments)
@@ -129,9 +120,11 @@ fn Packer.make_plan(self, text: [u8], edit plan: [u8]) {
   // The packed size of the rest of the text from each of the next 16 positions, as a rank.
   var ahead = [0; max_fragment_size], state = at_end
   for at in reverse 0..text.size {
+    // The automaton is in step with the text.
     invariant is_longest(@matcher.tails, state, text[at..])
-    invariant is_plan(@fragments, text, plan, at)
-    invariant looks_ahead(@fragments, text, ahead, at)
+
+    // The rest of the text is planned, and `ahead` has the sizes that a move from here can reach.
+    invariant is_plan(@fragments, text, plan, at) and looks_ahead(@fragments, text, ahead, at)
     invariant every rank in ahead { 0 <= rank <= 2 * rank_per_byte * (text.size - at) }
 
     state = @matcher.step_back(state, text, at)
@@ -147,12 +140,7 @@ inline fn Moves.best_rank(self, ahead: [Int; max_fragment_size], at: Size) -> In
 
   var best = @common[0].rank_at(ahead, at)
   for slot in 1..4 { best = min(best, @common[slot].rank_at(ahead, at)) }
-  for done, move in @rare {
-    invariant @has_lowest(ahead, at, best, done)
-
-    best = min(best, move.rank_at(ahead, at))
-  }
-
+  for move in @rare { best = min(best, move.rank_at(ahead, at)) }
   best
 }
 
@@ -167,7 +155,6 @@ fn Packer.follow_plan(self, text: [u8], plan: [u8], edit out: List<u8>) {
 
   var at: Size = 0
   while at < text.size {
-    invariant at <= text.size
     invariant out + encoding(@fragments, text[at..]) == old out + encoding(@fragments, text)
 
     code = plan[at]

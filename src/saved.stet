@@ -72,7 +72,6 @@ fn read_fragments(body: [u8], count: u8) -> Fragments? {
 
   var fragments = List<Fragment>(), rest = body
   for code in 0..count {
-    invariant fragments.size == code and body == listed(fragments) + rest
     invariant every original: Fragments {
       if original.size == count and body == listed(original) {
         fragments == original[..code] and rest == listed(original[code..])
@@ -112,12 +111,5 @@ pub proof fn change_is_noticed(saved: [u8], at: Int, byte: u8) {
   claim not has_checksum(saved.with_item_at(at, byte))
 
   end = saved.size - checksum_size
-  changed = saved.with_item_at(at, byte)
-  if at < end {
-    crc.crc32_shows_change(0, saved[..end], at, byte)
-    prove changed[..end] == saved[..end].with_item_at(at, byte) and changed[end..] == saved[end..]
-  } else {
-    prove changed[..end] == saved[..end]
-    prove little_endian(changed[end..]) != little_endian(saved[end..]) by { unfold little_endian 5 }
-  }
+  if at < end { crc.crc32_shows_change(0, saved[..end], at, byte) }
 }

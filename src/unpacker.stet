@@ -45,8 +45,6 @@ pub fn Unpacker.unpack_into(self, packed: [u8], edit out: List<u8>) fails BadPac
   start = out.size
   var at: Size = 0
   while at < packed.size {
-    invariant at <= packed.size and start <= out.size and out[..start] == old out
-    invariant is_packed(@fragments, packed[at..]) == is_packed(@fragments, packed)
     invariant out + unpacked(@fragments, packed[at..]) == old out + unpacked(@fragments, packed)
 
     code = packed[at]

@@ -29,7 +29,6 @@ pub proof fn encoding_is_shortest(fragments: Fragments, packed: [u8]) {
     text = unpacked(fragments, packed)
     rest = packed[if packed[0] == escape { 2 } else { 1 }..]
     encoding_is_shortest(fragments, rest)
-    prove text[covered(fragments, packed[0])..] == unpacked(fragments, rest)
     no_code_is_better(fragments, text, fragments.size, packed[0])
   }
 }

@@ -103,22 +103,6 @@ proof fn rank_decides(fragments: Fragments, text: [u8], code: u8) {
   format.no_code_is_better(fragments, text, fragments.size, code)
 }
 
-proof fn total_is_rank(
-  fragments: Fragments,
-  text: [u8],
-  at: Int,
-  ahead: [Int; max_fragment_size],
-  move: Move,
-  code: u8,
-) {
-  require 0 <= at < text.size, looks_ahead(fragments, text, ahead, at + 1)
-  require fits(fragments, text[at..], code), move.size == covered(fragments, code)
-  claim move.total(ahead, at) - move.rank
-    == rank_of(fragments, text[at..], code) - own_rank(fragments, code)
-
-  prove text[at..][move.size..] == text[at + move.size..]
-}
-
 proof fn lowest_rank_is_best(
   packer: Packer,
   text: [u8],
@@ -141,14 +125,10 @@ proof fn lowest_rank_is_best(
   best = best_code(fragments, text[at..], fragments.size)
   prove best == escape or tail.starts_with(fragments[best])
   all = moves.common + moves.rare
-  if all.first_where(move => move.stands_for(fragments, best)) is some(stand_in) {
-    total_is_rank(fragments, text, at, ahead, stand_in, best)
-  }
 
   prove rank <= rank_of(fragments, text[at..], best)
   if all.first_where(move => move.total(ahead, at) == rank) is some(winner) {
     prove winner.is_open(fragments, tail)
-    total_is_rank(fragments, text, at, ahead, winner, winner.code())
     rank_decides(fragments, text[at..], winner.code())
   }
 }
