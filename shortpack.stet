@@ -9,7 +9,6 @@ import ./src/saved
 import ./src/unpacker { Unpacker }
 
 pub type Fragment = format.Fragment
-
 pub type Fragments = format.Fragments
 
 pub type BadPacked = unpacker.BadPacked

@@ -30,6 +30,7 @@ pub fn Matcher.new(fragments: Fragments) -> Matcher {
 
 // Given the state at `at + 1`, returns the state at `at`.
 pub inline fn Matcher.step_back(self, state: State, text: [u8], at: Size) -> State {
+  require at < text.size
   proved require at < text.size and is_longest(@tails, state, text[at + 1..])
   claim is_longest(@tails, result, text[at..])
 
