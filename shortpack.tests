@@ -27,3 +27,13 @@ test "unpack_into appends, unless it fails" {
   expect table.unpack_into([0, 0, 9], edit out) fails :unknown_code(2)
   expect out == "at www.".bytes
 }
+
+test "each failure says what's wrong" {
+  expect "{BadFragments.too_many(300)}" == "a table holds up to 255 fragments, and not 300"
+  expect "{BadFragments.bad_size(2)}" == "fragment 2 isn't 1 to 16 bytes long"
+  expect "{BadPacked.unknown_code(4)}" == "the code at byte 4 isn't in this table"
+  expect "{BadPacked.unfinished_escape(4)}" == "the escape at byte 4 has nothing after it"
+  expect "{BadTable.not_a_table}" == "this isn't a saved table"
+  expect "{BadTable.unknown_version(2)}" == "the table has version 2, and only 1 can be read"
+  expect "{BadTable.damaged}" == "the table is damaged or incomplete"
+}
