@@ -11,3 +11,12 @@
 4. A table that I saved and loaded packs and unpacks just as it did before.
 5. A damaged table is refused, and no bytes that I load or unpack crash my program.
 6. A table learned from my samples makes strings like them smaller.
+
+## Other rules
+- Learning joins two neighbors only if it saw them together at least twice, and never across two samples.
+- Room that's left in a learned table goes to the single bytes of the samples.
+- Learning from no samples gives an empty table, which escapes every byte.
+- A table's fragments are pieces of its samples, so a saved table is as private as they are.
+- `Table.of` and `Table.load` accept a fragment that's there twice. Both of its codes unpack, and `pack` uses the lower.
+- The empty string packs to no bytes.
+- A saved table with any bytes after it is refused.
