@@ -47,3 +47,21 @@ pub proof fn a_changed_byte_is_refused(table: Table, bytes: [u8], at: Size, byte
 
   saved.change_is_noticed(table.save(), at, byte)
 }
+
+pub proof fn a_table_cut_short_is_refused(table: Table, size: Size) {
+  require size < table.save().size
+  claim Table.load(table.save()[..size]) fails _
+
+  if Table.load(table.save()[..size]) returns loaded {
+    saved.none_starts_another(table.save()[..size], loaded.fragments, table.save(), table.fragments)
+  }
+}
+
+pub proof fn bytes_after_a_table_are_refused(table: Table, bytes: [u8]) {
+  require bytes.starts_with(table.save()), bytes.size > table.save().size
+  claim Table.load(bytes) fails _
+
+  if Table.load(bytes) returns loaded {
+    saved.none_starts_another(table.save(), table.fragments, bytes, loaded.fragments)
+  }
+}

@@ -108,6 +108,7 @@ pub fn Table.save(self) -> List<u8> {
   claim never panics
   claim terminates
   claim saved.is_saved(result, @fragments)
+  claim result.size <= 4344
 
   saved.write(@fragments)
 }

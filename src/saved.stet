@@ -31,12 +31,14 @@ BadTable is Shown {
 
 pub fn write(fragments: Fragments) -> List<u8> {
   claim is_saved(result, fragments)
+  claim result.size <= header_size + fragments.size * (1 + max_fragment_size) + checksum_size
 
   var out = copy magic.bytes
   out.push(version)
   out.push(u8(fragments.size))
   for code, fragment in fragments {
     invariant out == header(fragments) + listed(fragments[..code])
+    invariant out.size <= header_size + code * (1 + max_fragment_size)
 
     out.push(u8(fragment.size))
     out.extend(fragment)
@@ -112,4 +114,30 @@ pub proof fn change_is_noticed(saved: [u8], at: Int, byte: u8) {
 
   end = saved.size - checksum_size
   if at < end { crc.crc32_shows_change(0, saved[..end], at, byte) }
+}
+
+// The count and the sizes say where a saved table ends, so it's never the start of a longer one.
+// That doesn't rest on the checksum, which other bytes could match by chance.
+pub proof fn none_starts_another(short: [u8], in_short: Fragments, long: [u8], in_long: Fragments) {
+  require is_saved(short, in_short), is_saved(long, in_long), long.starts_with(short)
+  claim short.size == long.size
+
+  prove short[4] == in_short.size and long[4] == in_long.size
+  prove short[header_size..].starts_with(listed(in_short))
+  prove long[header_size..].starts_with(listed(in_long))
+
+  listings_end_together(long[header_size..], in_short, in_long)
+}
+
+proof fn listings_end_together(body: [u8], one: [Fragment], other: [Fragment]) {
+  require one.size == other.size, body.starts_with(listed(one)), body.starts_with(listed(other))
+  decreases one.size
+  claim listed(one).size == listed(other).size
+
+  if one.size > 0 {
+    prove listed(one) == [u8(one[0].size)] + one[0] + listed(one[1..])
+    prove listed(other) == [u8(other[0].size)] + other[0] + listed(other[1..])
+    prove body[0] == one[0].size and body[0] == other[0].size
+    listings_end_together(body[1 + one[0].size..], one[1..], other[1..])
+  }
 }

@@ -54,6 +54,36 @@ fn with_checksum(body: [u8]) -> List<u8> {
   bytes
 }
 
+// Each wrong size is also tried with a checksum that matches, as one could by chance.
+fn expect_only_its_own_size_loads(saved: [u8], more: [u8]) {
+  for size in 3..saved.size { expect Table.load(saved[..size]) fails :damaged }
+  expect Table.load(concat([saved, more])) fails :damaged
+  expect Table.load(concat([saved, saved])) fails :damaged
+
+  body = saved[4..saved.size - 4]
+  expect with_checksum(body) == saved
+  for size in 0..body.size {
+    expect Table.load(with_checksum(body[..size])) fails :damaged
+  }
+
+  expect Table.load(with_checksum(concat([body, more]))) fails :damaged
+  expect Table.load(with_checksum(saved[4..])) fails :damaged
+}
+
+type Extra = List<u8> where it.size > 0
+
+test "any table that's cut short or has more after it is damaged" (
+  fragments: Fragments,
+  more: Extra,
+) {
+  expect_only_its_own_size_loads(Table.of(fragments.map(fragment => fragment[..])).save(), more)
+}
+
+test "the smallest and the largest table are damaged at any other size" {
+  words = List.filled_by(each(0, 255), code => List.filled(16, u8(code)))
+  expect_only_its_own_size_loads(Table.of(words.map(word => word[..])).save(), [1, 'a'])
+}
+
 test "nonsense with the right checksum is refused" {
   expect Table.load(with_checksum([1, 1, 'a'])).fragments.size == 1
   expect Table.load(with_checksum([2, 1, 'a'])) fails :damaged
