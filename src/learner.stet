@@ -23,6 +23,9 @@ const piece_count = 512
 
 type Piece = Int where 0 <= it < piece_count
 
+// Samples can share their memory, so an Int might not hold a total over all of them.
+type Total = i128
+
 pub fn learn(samples: [[u8]]) -> Fragments {
   var survey = Survey([], samples)
   var best = survey.next_table(0), best_size = survey.packed_size
@@ -40,7 +43,7 @@ pub fn learn(samples: [[u8]]) -> Fragments {
   best
 }
 
-type Candidate { fragment: Fragment, saving: Int }
+type Candidate { fragment: Fragment, saving: Total }
 
 // Keeps the `count` that save most. Ties go by the bytes, so the samples' order doesn't matter.
 fn keep_best(edit candidates: List<Candidate>, count: Size) {
@@ -52,17 +55,20 @@ fn keep_best(edit candidates: List<Candidate>, count: Size) {
 type Survey {
   fragments: Fragments,
   packer: Packer,
-  packed_size: Int = 0,
-  piece_uses: [Int; piece_count] = [0; piece_count],
+  packed_size: Total = 0,
+  piece_uses: [Total; piece_count] = [0; piece_count],
+  pairs: List<Pair> = [],
 
-  // This goes by `first * piece_count + second`. `frequent_pairs` lists those that may be joined.
-  pair_uses: List<Int>,
-  frequent_pairs: List<(Piece, Piece)> = [],
+  // Each pair's position in `pairs` plus 1, or 0 if it's unseen, by `first * piece_count + second`.
+  // Keeping the totals themselves here would make it four times as large, and learning slower.
+  pair_slots: List<u32>,
 }
 
+type Pair { first: Piece, second: Piece, uses: Total }
+
 fn Survey.new(take fragments: Fragments, samples: [[u8]]) -> Survey {
-  pair_uses = List.filled(piece_count * piece_count, 0)
-  var survey = Survey { packer: Packer(fragments), fragments, pair_uses }, packed = List<u8>()
+  pair_slots = List.filled(piece_count * piece_count, u32(0))
+  var survey = Survey { packer: Packer(fragments), fragments, pair_slots }, packed = List<u8>()
   for sample in samples {
     packed.clear()
     survey.packer.pack_into(sample, edit packed)
@@ -80,9 +86,13 @@ fn Survey.count(edit self, packed: [u8]) {
     at += price(piece)
     @piece_uses[piece] += 1
     if previous is some(first) {
-      edit count = @pair_uses[first * piece_count + piece]
-      count += 1
-      if count == min_pair_count { @frequent_pairs.push((first, piece)) }
+      edit slot = @pair_slots[first * piece_count + piece]
+      if slot == 0 {
+        @pairs.push(Pair { first, second: piece, uses: 1 })
+        slot = u32(@pairs.size)
+      } else {
+        @pairs[slot - 1].uses += 1
+      }
     }
 
     previous = piece
@@ -100,7 +110,7 @@ fn Survey.bytes_of(self, piece: Piece) -> List<u8> {
 
 // The fragments that should save most, of which at most `max_joins` are newly joined.
 fn Survey.next_table(self, max_joins: Size) -> Fragments {
-  var candidates = @joins()
+  var candidates = if max_joins > 0 { @joins() } else { List<Candidate>() }
   keep_best(edit candidates, max_joins)
   candidates.append(@long_fragments())
   candidates.append(@single_bytes())
@@ -110,12 +120,13 @@ fn Survey.next_table(self, max_joins: Size) -> Fragments {
 
 // None of these is in the table yet, or the packer would have used it in place of the pair.
 fn Survey.joins(self) -> List<Candidate> {
-  var savings = Map<Fragment, Int>()
-  for (first, second) in @frequent_pairs {
-    joined = @bytes_of(first) + @bytes_of(second)
+  var savings = Map<Fragment, Total>()
+  for pair in @pairs {
+    if pair.uses < min_pair_count { continue }
+    joined = @bytes_of(pair.first) + @bytes_of(pair.second)
     if joined.size > max_fragment_size { continue }
-    saved_each = price(first) + price(second) - 1
-    savings.get_or_insert(joined, 0) += @pair_uses[first * piece_count + second] * saved_each
+    saved_each = price(pair.first) + price(pair.second) - 1
+    savings.get_or_insert(joined, 0) += pair.uses * saved_each
   }
 
   savings.map((fragment, saving) => Candidate { fragment, saving })
@@ -150,7 +161,7 @@ fn Survey.size_without(self, fragment: Fragment) -> Int {
 // Every byte that's in the samples. A code for one saves an escape each time that it stands alone.
 // One that never does still fills spare room, since it may stand alone in other strings.
 fn Survey.single_bytes(self) -> List<Candidate> {
-  var savings = Map<u8, Int>()
+  var savings = Map<u8, Total>()
   for piece, count in @piece_uses {
     if count == 0 { continue }
     bytes = @bytes_of(piece)
