@@ -38,7 +38,12 @@ fn Table.build(take fragments: Fragments) -> Table {
 
 // Learns a table from strings like those that it will pack. A few thousand are plenty, and the
 // time that it takes grows with their total size. Their order doesn't matter.
-pub fn Table.learn(samples: [[u8]]) -> Table { Table.build(learner.learn(samples)) }
+pub fn Table.learn(samples: [[u8]]) -> Table {
+  claim never panics
+  claim terminates
+
+  Table.build(learner.learn(samples))
+}
 
 // Makes a table from fragments that you chose yourself.
 pub fn Table.of(fragments: [[u8]]) -> Table fails BadFragments {

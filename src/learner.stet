@@ -4,7 +4,11 @@
 // which piece follows it. The fragments then compete for the next table with the escaped bytes and
 // with neighbors joined into one, by how many bytes each would save.
 
-import ./format { Fragment, Fragments, escape, max_fragment_size, max_fragments }
+part proofs/learner
+
+import ./format {
+  Fragment, Fragments, encoding, escape, is_packed, max_fragment_size, max_fragments,
+}
 import ./packer { Packer }
 
 const rounds = 32
@@ -25,6 +29,10 @@ type Piece = Int where 0 <= it < piece_count
 
 // Samples can share their memory, so an Int might not hold a total over all of them.
 type Total = i128
+
+// A list holds up to 2^48 items, and that goes for both the samples and each one's packed bytes.
+const max_list_size = 1 << 48
+const max_total: Total = max_list_size * max_list_size
 
 pub fn learn(samples: [[u8]]) -> Fragments {
   var survey = Survey([], samples)
@@ -63,15 +71,23 @@ type Survey {
   // Keeping the totals themselves here would make it four times as large, and learning slower.
   pair_slots: List<u32>,
 }
+  claim @packer.fragments == @fragments and 0 <= @packed_size <= max_total
+  claim are_piece_uses(@piece_uses, @fragments, @packed_size)
+  claim are_pairs(@pairs, @fragments, @packed_size) and are_slots(@pair_slots, @pairs.size)
 
 type Pair { first: Piece, second: Piece, uses: Total }
 
 fn Survey.new(take fragments: Fragments, samples: [[u8]]) -> Survey {
+  claim never panics
+
   pair_slots = List.filled(piece_count * piece_count, u32(0))
   var survey = Survey { packer: Packer(fragments), fragments, pair_slots }, packed = List<u8>()
-  for sample in samples {
+  for at, sample in samples {
+    invariant survey.packed_size <= at * max_list_size
+
     packed.clear()
     survey.packer.pack_into(sample, edit packed)
+    proof format.encoding_unpacks(survey.fragments, sample)
     survey.count(packed)
   }
 
@@ -79,9 +95,19 @@ fn Survey.new(take fragments: Fragments, samples: [[u8]]) -> Survey {
 }
 
 fn Survey.count(edit self, packed: [u8]) {
+  proved require is_packed(@fragments, packed) and @packed_size + packed.size <= max_total
+  claim never panics
+  claim @fragments == old @fragments and @packed_size == old @packed_size + packed.size
+
   @packed_size += packed.size
   var at: Size = 0, previous: Piece? = none
   while at < packed.size {
+    invariant at <= packed.size and is_packed(@fragments, packed[at..])
+    invariant if previous is some(first) { is_piece_of(@fragments, first) }
+    invariant are_piece_uses(@piece_uses, @fragments, old @packed_size + at)
+    invariant are_pairs(@pairs, @fragments, old @packed_size + at)
+    invariant are_slots(@pair_slots, @pairs.size)
+
     piece: Piece = if packed[at] == escape { literal + Int(packed[at + 1]) } else { packed[at] }
     at += price(piece)
     @piece_uses[piece] += 1
@@ -105,6 +131,8 @@ fn price(piece: Piece) -> Int {
 }
 
 fn Survey.bytes_of(self, piece: Piece) -> List<u8> {
+  proved require is_piece_of(@fragments, piece)
+
   if piece >= literal { [u8(piece - literal)] } else { @fragments[piece] }
 }
 
@@ -120,8 +148,13 @@ fn Survey.next_table(self, max_joins: Size) -> Fragments {
 
 // None of these is in the table yet, or the packer would have used it in place of the pair.
 fn Survey.joins(self) -> List<Candidate> {
+  claim never panics
+  claim every candidate in result { candidate.saving >= 0 }
+
   var savings = Map<Fragment, Total>()
-  for pair in @pairs {
+  for at, pair in @pairs {
+    invariant every _, saving in savings { 0 <= saving <= at * 3 * max_total }
+
     if pair.uses < min_pair_count { continue }
     joined = @bytes_of(pair.first) + @bytes_of(pair.second)
     if joined.size > max_fragment_size { continue }
@@ -134,6 +167,9 @@ fn Survey.joins(self) -> List<Candidate> {
 
 // The table's fragments of two or more bytes, apart from those that were never used.
 fn Survey.long_fragments(self) -> List<Candidate> {
+  claim never panics
+  claim every candidate in result { candidate.saving > -2 * max_total }
+
   var candidates = List<Candidate>()
   for code, fragment in @fragments {
     count = @piece_uses[code]
@@ -147,6 +183,8 @@ fn Survey.long_fragments(self) -> List<Candidate> {
 
 // How many packed bytes a fragment would take if it had to be spelled with the others.
 fn Survey.size_without(self, fragment: Fragment) -> Int {
+  claim 0 <= result <= 2 * fragment.size
+
   var least = 2 * fragment.size, packed = List<u8>()
   for cut in 1..fragment.size {
     packed.clear()
@@ -161,11 +199,18 @@ fn Survey.size_without(self, fragment: Fragment) -> Int {
 // Every byte that's in the samples. A code for one saves an escape each time that it stands alone.
 // One that never does still fills spare room, since it may stand alone in other strings.
 fn Survey.single_bytes(self) -> List<Candidate> {
+  claim never panics
+  claim every candidate in result { candidate.saving >= 0 }
+
   var savings = Map<u8, Total>()
   for piece, count in @piece_uses {
+    invariant every _, saving in savings { 0 <= saving <= piece * max_total }
+
     if count == 0 { continue }
     bytes = @bytes_of(piece)
-    for byte in bytes {
+    for at, byte in bytes {
+      invariant every _, saving in savings { 0 <= saving <= (piece + min(at, 1)) * max_total }
+
       savings.get_or_insert(byte, 0) += if bytes.size == 1 { count } else { 0 }
     }
   }
