@@ -34,21 +34,56 @@ type Total = i128
 const max_list_size = 1 << 48
 const max_total: Total = max_list_size * max_list_size
 
+// Savings are estimates, so a round can make the table worse. Only measured tables are returned.
 pub fn learn(samples: [[u8]]) -> Fragments {
+  var best = commonest_bytes(samples), best_size = measure(best, samples), tidied = best
   var survey = Survey([], samples)
-  var best = survey.next_table(0), best_size = survey.packed_size
   for round in 0..rounds {
-    next = survey.next_table(first_round_joins * (rounds - round) / rounds)
+    next = survey.next_table(joins_in(round))
     if next == survey.fragments { break }
     survey = Survey(next, samples)
-
-    // Savings are estimates, so a round can make the table worse.
     if survey.packed_size <= best_size {
-      (best, best_size) = (survey.next_table(0), survey.packed_size)
+      (best, best_size, tidied) = (survey.fragments, survey.packed_size, survey.next_table(0))
     }
   }
 
-  best
+  // The best round's table may have fragments that it never used, and lack bytes that it escaped.
+  if measure(tidied, samples) <= best_size { tidied } else { best }
+}
+
+fn joins_in(round: Int) -> Size {
+  require 0 <= round < rounds
+
+  first_round_joins * (rounds - round) / rounds
+}
+
+// The table to beat. It has each of the samples' bytes, or all but the rarest if there are 256.
+fn commonest_bytes(samples: [[u8]]) -> Fragments {
+  var counts = [Total(0); 256]
+  for sample in samples {
+    for byte in sample { counts[byte] += 1 }
+  }
+
+  rarest = counts.find_min_by(count => count) else never
+  var fragments = List<Fragment>()
+  for byte, count in counts {
+    if count > 0 and byte != rarest { fragments.push([u8(byte)]) }
+  }
+
+  fragments
+}
+
+// The total size of the samples when they're packed with this table.
+fn measure(fragments: Fragments, samples: [[u8]]) -> Total {
+  packer = Packer(fragments)
+  var total: Total = 0, packed = List<u8>()
+  for sample in samples {
+    packed.clear()
+    packer.pack_into(sample, edit packed)
+    total += packed.size
+  }
+
+  total
 }
 
 type Candidate { fragment: Fragment, saving: Total }

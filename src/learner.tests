@@ -1,4 +1,5 @@
-// A wrong saving costs under 1% on most strings, so these tests look at the savings themselves.
+// A wrong saving or the wrong round costs under 1% on most strings, so these tests look inside.
+import random
 
 fn survey_of(fragments: [Str], samples: [Str]) -> Survey {
   table: Fragments = fragments.map(fragment => Fragment(copy fragment.bytes))
@@ -50,4 +51,33 @@ test "a fragment's saving for each use is what the packer loses without it" (wor
     others: Fragments = fragments.filter(fragment => fragment != candidate.fragment)
     expect candidate.saving == 2 * (packed_with(others, candidate.fragment).size - 1)
   }
+}
+
+// The samples' packed size in each round.
+fn sizes_by_round(samples: [[u8]]) -> List<Total> {
+  var survey = Survey([], samples), sizes = List<Total>()
+  for round in 0..rounds {
+    survey = Survey(survey.next_table(joins_in(round)), samples)
+    sizes.push(survey.packed_size)
+  }
+
+  sizes
+}
+
+// Far more words than a table can hold, each used twice, so the rounds keep trading them.
+fn crowded_samples(seed: Int) -> List<List<u8>> {
+  var rng = random.new(seed)
+  words = List.filled_by(200, _ => List.filled_by(8, _ => u8(rng.below(128))))
+  words + words
+}
+
+test "the best round is kept, and not the last" {
+  words = crowded_samples(5)
+  samples = words.map(word => word[..])
+  sizes = sizes_by_round(samples)
+  least = sizes.min() else never
+
+  // This is rare. If a change to learning ends it here, find a seed where it still happens.
+  expect sizes[rounds - 1] > least
+  expect measure(learn(samples), samples) <= least
 }
