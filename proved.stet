@@ -3,6 +3,7 @@
 
 import ./shortpack { Table }
 import ./src/format
+import ./src/learner
 import ./src/saved
 
 pub proof fn any_string_round_trips(table: Table, text: [u8]) {
@@ -23,6 +24,22 @@ pub proof fn no_string_more_than_doubles(table: Table, text: [u8]) {
   claim table.pack(text).size <= 2 * text.size
 
   format.encoding_at_most_doubles(table.fragments, text)
+}
+
+pub proof fn only_bytes_without_a_code_add_to_a_string(table: Table, text: [u8]) {
+  claim table.pack(text).size <= text.size + text.count(byte => not table.fragments.has([byte]))
+
+  format.only_bytes_without_a_code_grow(table.fragments, text)
+}
+
+// This covers any samples of text, since UTF-8 never has the byte 255.
+pub proof fn samples_that_lack_a_byte_never_grow(samples: [[u8]], missing: u8) {
+  require every sample in samples { not sample.has(missing) }
+  claim if Table.learn(samples) returns table {
+    samples.sum(sample => table.pack(sample).size) <= samples.sum(sample => sample.size)
+  }
+
+  prove learner.uses(samples, missing) == 0
 }
 
 pub proof fn equal_just_when_originals_are(table: Table, one: [u8], other: [u8]) {

@@ -41,6 +41,9 @@ fn Table.build(take fragments: Fragments) -> Table {
 pub fn Table.learn(samples: [[u8]]) -> Table {
   claim never panics
   claim terminates
+  claim every byte: u8 {
+    learner.grows_by_at_most_uses_of(result.fragments, samples, byte)
+  }
 
   Table.build(learner.learn(samples))
 }

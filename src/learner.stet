@@ -36,9 +36,15 @@ const max_total: Total = max_list_size * max_list_size
 
 // Savings are estimates, so a round can make the table worse. Only measured tables are returned.
 pub fn learn(samples: [[u8]]) -> Fragments {
+  claim never panics
+  claim every byte: u8 { grows_by_at_most_uses_of(result, samples, byte) }
+
   var best = commonest_bytes(samples), best_size = measure(best, samples), tidied = best
   var survey = Survey([], samples)
   for round in 0..rounds {
+    invariant best_size == packed_total(best, samples)
+    invariant every byte: u8 { grows_by_at_most_uses_of(best, samples, byte) }
+
     next = survey.next_table(joins_in(round))
     if next == survey.fragments { break }
     survey = Survey(next, samples)
@@ -59,25 +65,58 @@ fn joins_in(round: Int) -> Size {
 
 // The table to beat. It has each of the samples' bytes, or all but the rarest if there are 256.
 fn commonest_bytes(samples: [[u8]]) -> Fragments {
-  var counts = [Total(0); 256]
-  for sample in samples {
-    for byte in sample { counts[byte] += 1 }
-  }
+  claim never panics
+  claim every byte: u8 { grows_by_at_most_uses_of(result, samples, byte) }
 
+  counts = byte_counts(samples)
   rarest = counts.find_min_by(count => count) else never
   var fragments = List<Fragment>()
   for byte, count in counts {
+    invariant fragments.size <= if byte > rarest { byte - 1 } else { byte }
+    invariant every done in 0..byte {
+      counts[done] == 0 or done == rarest or fragments.has([u8(done)])
+    }
+
     if count > 0 and byte != rarest { fragments.push([u8(byte)]) }
   }
 
+  proof one_byte_left_out(fragments, samples, u8(rarest))
   fragments
+}
+
+fn byte_counts(samples: [[u8]]) -> [Total; 256] {
+  claim never panics
+  claim every byte, count in result { count == uses(samples, u8(byte)) }
+
+  var counts = [Total(0); 256]
+  for done, sample in samples {
+    invariant every byte, count in counts { count == uses(samples[..done], u8(byte)) }
+    invariant every count in counts { 0 <= count <= done * max_list_size }
+
+    for at, next in sample {
+      invariant every byte, count in counts {
+        count == uses(samples[..done], u8(byte)) + sample[..at].count(each => each == u8(byte))
+      }
+
+      invariant every count in counts { 0 <= count <= done * max_list_size + at }
+
+      counts[next] += 1
+    }
+  }
+
+  counts
 }
 
 // The total size of the samples when they're packed with this table.
 fn measure(fragments: Fragments, samples: [[u8]]) -> Total {
+  claim never panics
+  claim result == packed_total(fragments, samples)
+
   packer = Packer(fragments)
   var total: Total = 0, packed = List<u8>()
-  for sample in samples {
+  for at, sample in samples {
+    invariant total == packed_total(fragments, samples[..at]) and 0 <= total <= at * max_list_size
+
     packed.clear()
     packer.pack_into(sample, edit packed)
     total += packed.size
@@ -114,10 +153,12 @@ type Pair { first: Piece, second: Piece, uses: Total }
 
 fn Survey.new(take fragments: Fragments, samples: [[u8]]) -> Survey {
   claim never panics
+  claim result.packed_size == packed_total(result.fragments, samples)
 
   pair_slots = List.filled(piece_count * piece_count, u32(0))
   var survey = Survey { packer: Packer(fragments), fragments, pair_slots }, packed = List<u8>()
   for at, sample in samples {
+    invariant survey.packed_size == packed_total(survey.fragments, samples[..at])
     invariant survey.packed_size <= at * max_list_size
 
     packed.clear()
@@ -251,4 +292,19 @@ fn Survey.single_bytes(self) -> List<Candidate> {
   }
 
   savings.map((byte, saving) => Candidate { fragment: [byte], saving })
+}
+
+// The rest of this file defines terms for the claims.
+
+pub spec fn packed_total(fragments: Fragments, samples: [[u8]]) -> Int {
+  samples.sum(sample => encoding(fragments, sample).size)
+}
+
+// How many times a byte is in the samples.
+pub spec fn uses(samples: [[u8]], byte: u8) -> Int {
+  samples.sum(sample => sample.count(each => each == byte))
+}
+
+pub spec fn grows_by_at_most_uses_of(fragments: Fragments, samples: [[u8]], byte: u8) -> Bool {
+  packed_total(fragments, samples) <= samples.sum(sample => sample.size) + uses(samples, byte)
 }

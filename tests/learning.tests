@@ -68,6 +68,7 @@ test "any samples give distinct fragments from them, whatever their order" (draw
   expect Set.of(table.fragments).size == table.fragments.size
   expect table.fragments.all(fragment => samples.any(sample => sample.contains(fragment)))
   expect samples.all(sample => table.pack(sample).size <= sample.size)
+  expect samples.all(sample => sample.all(byte => table.pack([byte]).size == 1))
   expect Table.learn(samples.reversed()).fragments == table.fragments
 }
 

@@ -42,3 +42,14 @@ pub proof fn encoding_at_most_doubles(fragments: Fragments, text: [u8]) {
     encoding_at_most_doubles(fragments, text[covered(fragments, code)..])
   }
 }
+
+pub proof fn only_bytes_without_a_code_grow(fragments: Fragments, text: [u8]) {
+  decreases text.size
+  claim encoding(fragments, text).size <= text.size + text.count(byte => not fragments.has([byte]))
+
+  if text.size > 0 {
+    only_bytes_without_a_code_grow(fragments, text[1..])
+    code = fragments.find([text[0]]) else escape
+    no_code_is_better(fragments, text, fragments.size, u8(code))
+  }
+}

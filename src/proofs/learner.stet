@@ -1,4 +1,4 @@
-// Why learning's indexes and totals stay in range.
+// Why learning's indexes and totals stay in range, and why its samples hardly grow.
 
 part of learner
 
@@ -26,4 +26,28 @@ spec fn are_slots(slots: [u32], pair_count: Int) -> Bool {
   slots.size == piece_count * piece_count
     and slots.count(slot => slot > 0) == pair_count
     and every slot in slots { slot <= pair_count }
+}
+
+// If only one of the samples' bytes has no code, they grow by no more than that byte's uses.
+proof fn one_byte_left_out(fragments: Fragments, samples: [[u8]], left_out: u8) {
+  require every byte: u8 {
+    byte == left_out or uses(samples, byte) == 0 or fragments.has([byte])
+  }
+
+  decreases samples.size
+  claim grows_by_at_most_uses_of(fragments, samples, left_out)
+
+  if samples.size > 0 {
+    sample = samples[0]
+    prove every byte: u8 {
+      uses(samples, byte) == sample.count(each => each == byte) + uses(samples[1..], byte)
+    }
+
+    prove every byte: u8 { uses(samples[1..], byte) >= 0 }
+    one_byte_left_out(fragments, samples[1..], left_out)
+    format.only_bytes_without_a_code_grow(fragments, sample)
+    prove every byte in sample { sample.count(each => each == byte) > 0 }
+    prove every byte in sample { byte == left_out or fragments.has([byte]) }
+    prove sample.count(byte => not fragments.has([byte])) <= sample.count(each => each == left_out)
+  }
 }
