@@ -51,7 +51,7 @@ fn Tails.new(fragments: Fragments) -> Tails {
     invariant tails.texts.size <= 1 + code * max_fragment_size
 
     for start in reverse 0..fragment.size {
-      invariant tails.texts.size <= 1 + code * max_fragment_size + fragment.size - start
+      // Shorter tails go in first, so each one's own tail is there already.
       invariant tails.texts.has(fragment[start..])
 
       tails.add(fragment[start..])

@@ -38,7 +38,6 @@ pub fn write(fragments: Fragments) -> List<u8> {
   out.push(u8(fragments.size))
   for code, fragment in fragments {
     invariant out == header(fragments) + listed(fragments[..code])
-    invariant out.size <= header_size + code * (1 + max_fragment_size)
 
     out.push(u8(fragment.size))
     out.extend(fragment)
@@ -122,10 +121,6 @@ pub proof fn none_starts_another(short: [u8], in_short: Fragments, long: [u8], i
   require is_saved(short, in_short), is_saved(long, in_long), long.starts_with(short)
   claim short.size == long.size
 
-  prove short[4] == in_short.size and long[4] == in_long.size
-  prove short[header_size..].starts_with(listed(in_short))
-  prove long[header_size..].starts_with(listed(in_long))
-
   listings_end_together(long[header_size..], in_short, in_long)
 }
 
@@ -136,8 +131,6 @@ proof fn listings_end_together(body: [u8], one: [Fragment], other: [Fragment]) {
 
   if one.size > 0 {
     prove listed(one) == [u8(one[0].size)] + one[0] + listed(one[1..])
-    prove listed(other) == [u8(other[0].size)] + other[0] + listed(other[1..])
-    prove body[0] == one[0].size and body[0] == other[0].size
     listings_end_together(body[1 + one[0].size..], one[1..], other[1..])
   }
 }

@@ -45,6 +45,7 @@ pub fn Unpacker.unpack_into(self, packed: [u8], edit out: List<u8>) fails BadPac
   start = out.size
   var at: Size = 0
   while at < packed.size {
+    // What's been written, and what the rest stands for, make up the whole string.
     invariant out + unpacked(@fragments, packed[at..]) == old out + unpacked(@fragments, packed)
 
     code = packed[at]

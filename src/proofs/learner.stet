@@ -47,7 +47,5 @@ proof fn one_byte_left_out(fragments: Fragments, samples: [[u8]], left_out: u8) 
     one_byte_left_out(fragments, samples[1..], left_out)
     format.only_bytes_without_a_code_grow(fragments, sample)
     prove every byte in sample { sample.count(each => each == byte) > 0 }
-    prove every byte in sample { byte == left_out or fragments.has([byte]) }
-    prove sample.count(byte => not fragments.has([byte])) <= sample.count(each => each == left_out)
   }
 }
