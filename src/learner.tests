@@ -81,3 +81,10 @@ test "the best round is kept, and not the last" {
   expect sizes[rounds - 1] > least
   expect measure(learn(samples), samples) <= least
 }
+
+test "the best round's table is tidied, if that packs the samples smaller still" {
+  words = crowded_samples(5)
+  samples = words.map(word => word[..])
+  least = sizes_by_round(samples).min() else never
+  expect measure(learn(samples), samples) < least
+}
