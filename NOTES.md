@@ -3,6 +3,7 @@
 ## Open questions
 - **How long may a fragment be?** SPEC.md doesn't say. Here it's 1 to 16 bytes, so that one move of the processor unpacks it. Strings themselves can have any length.
 - **Does "equal exactly when their originals are" cover bytes that `pack` didn't write?** Here it doesn't. `unpack` also reads a longer spelling of a string, such as one that's all escapes, and that spelling isn't equal to the packed one.
+- **How much damage to a saved table has to be noticed?** Its checksum is a CRC-32. One changed byte, a cut or extra bytes are always refused, but about one in four billion wider changes would match it, and anyone can forge one.
 
 ## Rules that must always hold
 1. I get back exactly the string that I packed, from its packed bytes and the table alone, however unlike the samples it is.
@@ -10,9 +11,12 @@
 3. Under one table, two packed strings are equal exactly when their originals are.
 4. A table that I saved and loaded packs and unpacks just as it did before.
 5. A damaged table is refused, and no bytes that I load or unpack crash my program.
-6. A table learned from my samples makes strings like them smaller.
+6. A table learned from my samples doesn't make those samples larger in total, unless they use all 256 byte values, which text never does. Then they grow by at most one byte for each use of the rarest value.
+7. A string grows by at most one byte for each of its bytes that isn't a fragment by itself.
+8. Paths, email addresses, URLs, identifiers and UUIDs that are like my samples shrink, in total, by at least the ratios in test/quality.stet.
 
 ## Other rules
+- Strings with nothing in common don't shrink. Random 16-byte identifiers typically grow by 3 or 4% with a table learned from 100 others, and by about 0.4% with 2,000.
 - Learning joins two neighbors only if it saw them together at least twice, and never across two samples.
 - Room that's left in a learned table goes to the single bytes of the samples.
 - Learning from no samples gives an empty table, which escapes every byte.

@@ -42,13 +42,23 @@ A packed string has no length, checksum or mark of its table. So keep its size y
 ## What's proved
 These hold for every table and string, as long as memory lasts, and are about the code that runs. proved.stet and shortpack.stet state them.
 - Any string unpacks to exactly what was packed.
-- No shorter bytes unpack to that string under the same table. Ties are settled as above, and no string more than doubles.
+- No shorter bytes unpack to that string under the same table, and ties are settled as above.
+- A string grows by at most one byte for each of its bytes that isn't a fragment by itself, so none more than doubles.
 - Under one table, two packed strings are equal exactly when their originals are.
-- A table that's saved and loaded has the same fragments, and packs and unpacks as it did before. With any one byte changed, it's refused.
+- A table that's saved and loaded has the same fragments, and packs and unpacks as it did before. It takes at most 4,344 bytes.
+- A saved table is refused if any one byte is changed, if it's cut short, or if it has bytes after it. Other damage is left to its CRC-32, which is checked on every load and can match by chance.
 - `unpack` refuses just the bytes that have an unknown code or an unfinished escape, and `unpack_into` then leaves its list as it was.
-- Every call in the table above, apart from `learn`, ends without a panic on any input.
+- A learned table doesn't make its own samples larger in total, unless they use all 256 byte values, which text never does. Then they grow by at most one byte for each use of the rarest value. This holds because `learn` measures the tables that it tries, and falls back on one of single bytes.
+- Every call in the table above, including `learn`, ends without a panic on any input.
 
-Learning is only tested: that it shrinks strings like the samples, that their order doesn't matter, and that it doesn't panic. Its indexes and counts are checked at run time. It's a heuristic, so it may not find the best table, but the promises above hold for whichever it finds. Which failure a call reports is only tested too, as is refusing a saved table that's cut short.
+## What's only tested
+No proof says that learning makes anything smaller. It's a heuristic, so it may not find the best table, and it can't help strings that have nothing in common. Random 16-byte identifiers typically grow by 3 or 4% with a table learned from 100 others, and by about 0.4% with 2,000.
+- How much strings like the samples shrink. test/quality.stet makes up paths, email addresses, URLs, identifiers and UUIDs, and fails if any kind packs about 0.5% worse than it does now.
+- That learning keeps its best round, and what it reckons each fragment saves.
+- That the samples' order doesn't matter, that fragments are pieces of the samples, that a pair seen once isn't joined, and that spare room goes to single bytes.
+- Which failure a call reports, and its message.
+
+`stet prove --thorough` checks the proofs, and `stet test --thorough --scripts` runs all of the tests.
 
 ## Speed
 `stet build bench/main.stet -o tmp/bench` builds a benchmark, and `tmp/bench FILE` runs it on a file's lines. On one core of a shared server, with 2,000 of each file's lines as samples:
@@ -60,4 +70,4 @@ Learning is only tested: that it shrinks strings like the samples, that their or
 | 8,900 URLs | 49 | 2.3 | 1.0 | 90 MB/s | 1,150 MB/s |
 | 100,000 file paths | 77 | 3.5 | 1.2 | 90 MB/s | 1,450 MB/s |
 
-Learning took 40 to 100 ms, and it reads every sample up to 33 times. In memory, a table has an index of a few hundred KB, and at most about 3 MB, so load it once and keep it.
+Learning took 40 to 100 ms, and it reads every sample up to 36 times. In memory, a table has an index of a few hundred KB, and at most about 3 MB, so load it once and keep it.
