@@ -1,4 +1,5 @@
 // Packing is meant to save memory, so a packed string mustn't hold much more than its own bytes.
+import random
 import shortpack { Table }
 import tasks
 
@@ -17,4 +18,28 @@ test "packed URLs fit in half the memory of their originals" {
   table = Table.learn([url.bytes, url.bytes])
   expect table.pack(url).size <= 8
   keep_packed(table, url, 10_000, 10_000 * url.size / 2)
+}
+
+// A list's own fields, and its smallest block.
+const list_overhead = 48
+
+// These are on both sides of the size up to which the packer plans on the stack.
+type TextSize = Int where 0 <= it <= 600
+type Percent = Int where 0 <= it <= 100
+
+test "a packed string holds little more than its bytes, whether it shrank or grew" (
+  size: TextSize,
+  known: Percent,
+  seed: u32,
+) {
+  fragment = "0123456789abcdef"
+  table = Table.of([fragment, "a", "b", "c"])
+  var rng = random.new(seed), text = List<u8>()
+  while text.size < size {
+    if rng.below(100) < known { text.extend(fragment) } else { text.append(rng.bytes(16)) }
+  }
+
+  // An allocator may round a block up by a quarter.
+  allowed = table.pack(text[..size]).size * 5 / 4 + list_overhead
+  keep_packed(table, text[..size], 1000, 1000 * allowed)
 }
