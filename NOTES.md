@@ -14,6 +14,7 @@
 6. A table learned from my samples doesn't make those samples larger in total, unless they use all 256 byte values, which text never does. Then they grow by at most one byte for each use of the rarest value.
 7. A string grows by at most one byte for each of its bytes that isn't a fragment by itself.
 8. Learning doesn't get worse: the paths, email addresses, URLs, identifiers and UUIDs that test/quality.stet makes up shrink by at least its ratios, with tables learned from others like them. How much my own strings shrink depends on how much they share.
+9. Keeping my strings packed saves memory: what `pack` returns holds little more than its packed bytes, however long the original was.
 
 ## Other rules
 - Strings with nothing in common don't shrink. Random 16-byte identifiers typically grow by 3 or 4% with a table learned from 100 others, and by about 0.4% with 2,000.

@@ -56,6 +56,7 @@ No proof says that learning makes anything smaller. It's a heuristic, so it may 
 - How much strings like the samples shrink. test/quality.stet makes up paths, email addresses, URLs, identifiers and UUIDs, and fails if any kind packs about 0.5% worse than it does now.
 - That learning keeps its best round, and what it reckons each fragment saves.
 - That the samples' order doesn't matter, that fragments are pieces of the samples, that a pair seen once isn't joined, and that spare room goes to single bytes.
+- That what `pack` returns holds little more memory than its bytes. No claim sees a list's spare room.
 - Which failure a call reports, and its message.
 
 `stet prove --thorough` checks the proofs, and `stet test --thorough --scripts` runs all of the tests.

@@ -75,7 +75,6 @@ pub fn Table.pack(self, text: [u8]) -> List<u8> {
   claim result == format.encoding(@fragments, text)
 
   var packed = List<u8>()
-  packed.reserve(text.size)
   @pack_into(text, edit packed)
   packed
 }

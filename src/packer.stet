@@ -97,25 +97,30 @@ pub fn Packer.new(fragments: Fragments) -> Packer {
   Packer { fragments: proof_only(fragments), matcher, moves, sizes }
 }
 
-// Appends the packed string to `out`.
+// Appends the packed string to `out`. It reserves the packed size first, so a new list has no more
+// room than it needs.
 pub fn Packer.pack_into(self, text: [u8], edit out: List<u8>) {
   claim out == old out + encoding(@fragments, text)
 
   if text.size <= short_size {
     var plan = [u8(0); short_size]
-    @make_plan(text, edit plan[..text.size])
+    packed_size = @make_plan(text, edit plan[..text.size])
+    out.reserve(packed_size)
     @follow_plan(text, plan[..text.size], edit out)
   } else {
     var plan = List.filled(text.size, u8(0))
-    @make_plan(text, edit plan)
+    packed_size = @make_plan(text, edit plan)
+    out.reserve(packed_size)
     @follow_plan(text, plan, edit out)
   }
 }
 
-// Sets `plan[at]` to the code that the best encoding of `text[at..]` begins with.
-fn Packer.make_plan(self, text: [u8], edit plan: [u8]) {
+// Sets `plan[at]` to the code that the best encoding of `text[at..]` begins with, and returns the
+// whole text's packed size.
+fn Packer.make_plan(self, text: [u8], edit plan: [u8]) -> Int {
   require plan.size == text.size
   claim is_plan(@fragments, text, plan, 0)
+  claim result == encoding(@fragments, text).size
 
   // The packed size of the rest of the text from each of the next 16 positions, as a rank.
   var ahead = [0; max_fragment_size], state = at_end
@@ -133,6 +138,8 @@ fn Packer.make_plan(self, text: [u8], edit plan: [u8]) {
     plan[at] = u8(best % 256)
     ahead[at % max_fragment_size] = best - best % rank_per_byte
   }
+
+  ahead[0] / rank_per_byte
 }
 
 inline fn Moves.best_rank(self, ahead: [Int; max_fragment_size], at: Size) -> Int {
