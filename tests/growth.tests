@@ -53,6 +53,7 @@ fn identifiers_growth(sample_count: Size) -> F64 {
 }
 
 test "random identifiers have nothing to learn, and grow less the more samples there are" {
+  expect 0.0 < identifiers_growth(10) < 60.0
   expect 0.0 < identifiers_growth(100) < 4.0
   expect 0.0 < identifiers_growth(2000) < 0.5
 }
