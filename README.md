@@ -34,6 +34,13 @@ demo/main.stet is a longer example, which searches a packed list.
 
 To test packed strings for equality, use `==`, or make them the keys of a Map. That works for what `pack` returned under one table. It doesn't keep their order, and other bytes can unpack to the same string, so unpack and repack bytes from someone you don't trust before you compare them.
 
+## Fixed lists of values
+Countries, towns and product codes are learned whole. If your samples are up to 255 different strings of 1 to 16 bytes, each given at least twice, each packs to exactly one byte.
+
+A few strays don't spoil the total. Call a sample *repeated* if it has 1 to 16 bytes and is among the samples, whole, at least twice. Add the number of different repeated samples to the number of different byte values in all the other samples. If that comes to 255 or less, the samples pack in total to no more than one byte for each repeated sample, each time that it's given, plus the unpacked size of the others.
+
+If it comes to more than 255, that isn't promised, and the change can be sudden: 255 random words of 16 letters pack to 1 byte each, and 256 to about 11. A long list also leaves little room for single bytes, so strings that aren't on it can double.
+
 ## The format
 A byte from 0 to 254 stands for the table's fragment at that position, which has 1 to 16 bytes. The byte 255 is an escape, and the next byte stands for itself. Of two encodings that are as short, `pack` takes the one with the longer fragment where they first differ, and then the one with the lower code. src/saved.stet describes a saved table.
 
@@ -52,7 +59,7 @@ These hold for every table and string, as long as memory lasts, and are about th
 - Every call in the table above, including `learn`, ends without a panic on any input.
 
 ## What's only tested
-No proof says that learning makes anything smaller. It's a heuristic, so it may not find the best table, and it can't help strings that have nothing in common. Random 16-byte identifiers typically grow by about half with a table learned from 10 others, by 3 or 4% with 100, and by about 0.4% with 2,000. If your strings come from a fixed list of up to 255, each of 1 to 16 bytes, pass the list to `Table.of`. That packs each to one byte, where learning can be several times worse.
+No proof says that learning makes anything smaller. It's a heuristic, so it may not find the best table, and it can't help strings that have nothing in common. Random 16-byte identifiers typically grow by about half with a table learned from 10 others, by 3 or 4% with 100, and by about 0.4% with 2,000.
 - How much strings like the samples shrink. test/quality.stet makes up paths, email addresses, URLs, identifiers and UUIDs, and fails if any kind packs about 0.5% worse than it does now.
 - That learning keeps its best round, and what it reckons each fragment saves.
 - That the samples' order doesn't matter, that fragments are pieces of the samples, that a pair seen once isn't joined, and that spare room goes to single bytes.

@@ -3,6 +3,8 @@
 // Each round packs the samples with the table so far, and counts how often each piece is used and
 // which piece follows it. The fragments then compete for the next table with the escaped bytes and
 // with neighbors joined into one, by how many bytes each would save.
+//
+// If the samples come from a fixed list, a table of the values themselves can beat every round.
 
 part proofs/learner
 
@@ -10,6 +12,7 @@ import ./format {
   Fragment, Fragments, encoding, escape, is_packed, max_fragment_size, max_fragments,
 }
 import ./packer { Packer }
+import ./repeats
 
 const rounds = 32
 
@@ -34,10 +37,39 @@ type Total = i128
 const max_list_size = 1 << 48
 const max_total: Total = max_list_size * max_list_size
 
-// Savings are estimates, so a round can make the table worse. Only measured tables are returned.
 pub fn learn(samples: [[u8]]) -> Fragments {
   claim never panics
   claim every byte: u8 { grows_by_at_most_uses_of(result, samples, byte) }
+
+  // The list's table isn't measured, since its index can take a third as long as all the rounds.
+  (grown, grown_size) = grow(samples)
+  if repeats.fixed_list(samples) is some(list) and list.max_packed_size < grown_size {
+    list.fragments + spare_bytes(list.fragments, samples)
+  } else {
+    grown
+  }
+}
+
+// As many of the samples' other bytes as the table has room for, with the commonest first.
+fn spare_bytes(fragments: Fragments, samples: [[u8]]) -> List<Fragment> {
+  var candidates = List<Candidate>()
+  for byte, count in byte_counts(samples) {
+    fragment: Fragment = [u8(byte)]
+    if count > 0 and not fragments.has(fragment) {
+      candidates.push(Candidate { fragment, saving: count })
+    }
+  }
+
+  keep_best(edit candidates, max_fragments - fragments.size)
+  candidates.map(candidate => candidate.fragment)
+}
+
+// Runs the rounds, and returns a table and the samples' packed size with it. Savings are estimates,
+// so a round can make the table worse. Only measured tables are returned.
+fn grow(samples: [[u8]]) -> (Fragments, Total) {
+  claim never panics
+  claim result.1 == packed_total(result.0, samples)
+  claim every byte: u8 { grows_by_at_most_uses_of(result.0, samples, byte) }
 
   var best = commonest_bytes(samples), best_size = measure(best, samples), tidied = best
   var survey = Survey([], samples)
@@ -55,7 +87,8 @@ pub fn learn(samples: [[u8]]) -> Fragments {
   }
 
   // The best round's table may have fragments that it never used, and lack bytes that it escaped.
-  if measure(tidied, samples) <= best_size { tidied } else { best }
+  tidied_size = if tidied == best { best_size } else { measure(tidied, samples) }
+  if tidied_size <= best_size { (tidied, tidied_size) } else { (best, best_size) }
 }
 
 fn joins_in(round: Int) -> Size {

@@ -1,0 +1,113 @@
+// Samples from a fixed list of values are learned whole, if they fit beside the strays' bytes.
+import random
+import shortpack { Table }
+
+fn learned_from(samples: [List<u8>]) -> Table { Table.learn(samples.map(sample => sample[..])) }
+
+fn packed_total(table: Table, samples: [List<u8>]) -> Int {
+  samples.sum(sample => table.pack(sample).size)
+}
+
+// Different words of random lowercase letters.
+fn draw_words(seed: Int, count: Size, size: Size) -> List<List<u8>> {
+  var rng = random.new(seed), words = Set<List<u8>>()
+  while words.size < count {
+    words.add(List.filled_by(size, _ => u8('a' + rng.below(26))))
+  }
+
+  words.keys()
+}
+
+fn given(words: List<List<u8>>, times: Size) -> List<List<u8>> {
+  List.filled(times, words).flatten()
+}
+
+test "200 words that are each given ten times pack to a byte each, and so do their letters" {
+  words = draw_words(each(0..3), 200, 14)
+  table = learned_from(given(words, 10))
+  expect words.all(word => table.pack(word).size == 1)
+  expect words.flatten().all(letter => table.pack([letter]).size == 1)
+}
+
+test "255 words of the largest size fill the table, and other strings still round trip" {
+  words = draw_words(each(0..3), 255, 16)
+  table = learned_from(given(words, 2))
+  expect words.all(word => table.pack(word).size == 1)
+  expect table.save().size == 4344
+  expect table.pack("hello").size == 10
+  expect table.unpack(table.pack("hello")) == "hello".bytes
+}
+
+test "256 words don't fit, but they round trip and don't grow" {
+  words = draw_words(each(0..3), 256, 16)
+  table = learned_from(given(words, 2))
+  expect words.all(word => table.unpack(table.pack(word)) == word)
+  expect packed_total(table, given(words, 2)) <= 8192
+}
+
+test "a word that's given once isn't learned whole" {
+  words = draw_words(each(0..3), 200, 14)
+  expect not learned_from(words).fragments.any(fragment => words.has(fragment))
+}
+
+fn words_and_strays(seed: Int) -> List<List<u8>> {
+  strays = given([[]], 50) + [copy "zebra".bytes] + given(draw_words(seed + 100, 1, 20), 2)
+  given(draw_words(seed, 200, 14), 10) + strays
+}
+
+test "samples that are empty, long or seen once cost no more than their own size" {
+  samples = words_and_strays(each(0..3))
+  expect packed_total(learned_from(samples), samples) <= 2045
+}
+
+test "the order of the words and strays doesn't change the saved table" {
+  var samples = words_and_strays(each(0..3)), rng = random.new(1)
+  saved = learned_from(samples).save()
+  rng.shuffle(edit samples)
+  expect learned_from(samples).save() == saved
+}
+
+test "the words and the strays' bytes can take all 255 codes" {
+  strays = [copy "0123".bytes] + given([copy "45678456784567845".bytes], 2)
+  samples = given(draw_words(1, 246, 16), 2) + strays
+  expect packed_total(learned_from(samples), samples) <= 246 * 2 + 4 + 17 * 2
+}
+
+test "a little spare room goes to the commonest bytes, and a tie to the lowest" {
+  table = learned_from(given(draw_words(1, 252, 16), 2) + given([copy "ZZZYYXXW".bytes], 1000))
+  expect table.fragments.filter(fragment => fragment.size == 1).flatten().sorted() == "XZ".bytes
+}
+
+// The most that README.md lets the samples pack to, or none where it promises nothing.
+fn promised_total(samples: [List<u8>]) -> Int? {
+  var repeated = List<List<u8>>(), other_bytes = List<u8>()
+  for sample in samples {
+    if 1 <= sample.size <= 16 and samples.count(other => other == sample) >= 2 {
+      repeated.push(sample)
+    } else {
+      other_bytes.extend(sample)
+    }
+  }
+
+  if Set.of(repeated).size + Set.of(other_bytes).size > 255 { return none }
+  repeated.size + other_bytes.size
+}
+
+// Strings of 0 to 18 bytes, given 1 to 3 times each, until one more would end the promise.
+fn samples_at_the_limit(seed: Int, values: Int) -> List<List<u8>> {
+  var rng = random.new(seed), samples = List<List<u8>>()
+  loop {
+    sample = List.filled_by(rng.below(19), _ => u8(255 - rng.below(values)))
+    more = samples + given([sample], 1 + rng.below(3))
+    if promised_total(more) is none { return samples }
+    samples = more
+  }
+}
+
+test "samples of any bytes and sizes keep to the promised total, right up to the limit" {
+  samples = samples_at_the_limit(each(0..2), each(2, 30, 200, 256))
+  table = learned_from(samples)
+  expect packed_total(table, samples) <= (promised_total(samples) else never)
+  expect Set.of(table.fragments).size == table.fragments.size
+  expect learned_from(samples.reversed()).fragments == table.fragments
+}
