@@ -8,6 +8,7 @@
 
 part proofs/learner
 
+import sorted
 import ./format {
   Fragment, Fragments, encoding, escape, is_packed, max_fragment_size, max_fragments,
 }
@@ -157,10 +158,16 @@ fn measure(fragments: Fragments, samples: [[u8]]) -> Total {
 
 type Candidate { fragment: Fragment, saving: Total }
 
-// Keeps the `count` that save most. Ties go by the bytes, so the samples' order doesn't matter.
+// Keeps the `count` that save most, in order. Most are dropped, so only the rest are sorted.
 fn keep_best(edit candidates: List<Candidate>, count: Size) {
-  candidates.sort_by(candidate => (-candidate.saving, candidate.fragment[..]))
+  if count < candidates.size { sorted.select_nth(edit candidates, count, is_better) }
   candidates.truncate(count)
+  candidates.sort_with(is_better)
+}
+
+// Ties go by the bytes, so the samples' order doesn't matter.
+fn is_better(one: Candidate, other: Candidate) -> Bool {
+  if one.saving == other.saving { one.fragment < other.fragment } else { one.saving > other.saving }
 }
 
 // What happened when the samples were packed with one table.
