@@ -55,11 +55,12 @@ These hold for every table and string, as long as memory lasts, and are about th
 - A table that's saved and loaded has the same fragments, and packs and unpacks as it did before. It takes at most 4,344 bytes.
 - A saved table is refused if any one byte is changed, if it's cut short, or if it has bytes after it. Other damage is left to its CRC-32, which is checked on every load and can match by chance.
 - `unpack` refuses just the bytes that have an unknown code or an unfinished escape, and `unpack_into` then leaves its list as it was.
-- A learned table doesn't make its own samples larger in total, unless they use all 256 byte values, which UTF-8 text never does. Then they grow by at most one byte for each use of the rarest value. This holds because `learn` measures the tables that it tries, and falls back on one of single bytes.
+- A learned table doesn't make its own samples larger in total, unless they use all 256 byte values, which UTF-8 text never does. Then they grow by at most one byte for each use of the rarest value. This holds because `learn` measures the tables that it grows, and falls back on one of single bytes.
+- Up to 255 different samples of 1 to 16 bytes, each given at least twice, pack to exactly one byte each, with or without empty samples. With strays, the total keeps to the bound in "Fixed lists of values", within the limit that's given there.
 - Every call in the table above, including `learn`, ends without a panic on any input.
 
 ## What's only tested
-No proof says that learning makes anything smaller. It's a heuristic, so it may not find the best table, and it can't help strings that have nothing in common. Random 16-byte identifiers typically grow by about half with a table learned from 10 others, by 3 or 4% with 100, and by about 0.4% with 2,000.
+Apart from fixed lists, no proof says that learning makes anything smaller. It's a heuristic, so it may not find the best table, and it can't help strings that have nothing in common. Random 16-byte identifiers typically grow by about half with a table learned from 10 others, by 3 or 4% with 100, and by about 0.4% with 2,000.
 - How much strings like the samples shrink. test/quality.stet makes up paths, email addresses, URLs, identifiers and UUIDs, and fails if any kind packs about 0.5% worse than it does now.
 - That learning keeps its best round, and what it reckons each fragment saves.
 - That the samples' order doesn't matter, that fragments are pieces of the samples, that a pair seen once isn't joined, and that spare room goes to single bytes.

@@ -4,6 +4,7 @@
 import ./shortpack { Table }
 import ./src/format
 import ./src/learner
+import ./src/repeats
 import ./src/saved
 
 pub proof fn any_string_round_trips(table: Table, text: [u8]) {
@@ -40,6 +41,38 @@ pub proof fn samples_that_lack_a_byte_never_grow(samples: [[u8]], missing: u8) {
   }
 
   prove learner.uses(samples, missing) == 0
+}
+
+pub proof fn strays_cost_no_more_than_their_size(samples: [[u8]]) {
+  require repeats.codes_needed(samples) <= 255
+  claim if Table.learn(samples) returns table {
+    samples.sum(sample => table.pack(sample).size) <= repeats.promised_size(samples)
+  }
+
+  if Table.learn(samples) returns table {
+    prove every sample in samples {
+      table.pack(sample).size == format.encoding(table.fragments, sample).size
+    }
+
+    prove learner.packed_total(table.fragments, samples) <= repeats.promised_size(samples)
+  }
+}
+
+pub proof fn each_value_of_a_fixed_list_takes_one_byte(samples: [[u8]]) {
+  spec values = samples.filter(sample => sample.size > 0)
+
+  require SpecSet.of(values).size() <= 255
+  require every value in values {
+    value.size <= 16 and samples.count(each => each == value) >= 2
+  }
+
+  claim if Table.learn(samples) returns table {
+    every value in values { table.pack(value).size == 1 }
+  }
+
+  prove samples.filter(sample => repeats.is_repeated(samples, sample)) == values
+  prove repeats.codes_needed(samples) <= 255
+  if Table.learn(samples) returns table { learner.no_value_can_take_more(table.fragments, samples) }
 }
 
 pub proof fn equal_just_when_originals_are(table: Table, one: [u8], other: [u8]) {

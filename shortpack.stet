@@ -5,6 +5,7 @@ pub module
 import ./src/format { max_fragment_size, max_fragments }
 import ./src/learner
 import ./src/packer { Packer }
+import ./src/repeats
 import ./src/saved
 import ./src/unpacker { Unpacker }
 
@@ -44,6 +45,10 @@ pub fn Table.learn(samples: [[u8]]) -> Table {
   claim terminates
   claim every byte: u8 {
     learner.grows_by_at_most_uses_of(result.fragments, samples, byte)
+  }
+
+  claim if repeats.codes_needed(samples) <= 255 {
+    learner.packed_total(result.fragments, samples) <= repeats.promised_size(samples)
   }
 
   Table.build(learner.learn(samples))

@@ -41,11 +41,16 @@ const max_total: Total = max_list_size * max_list_size
 pub fn learn(samples: [[u8]]) -> Fragments {
   claim never panics
   claim every byte: u8 { grows_by_at_most_uses_of(result, samples, byte) }
+  claim if repeats.codes_needed(samples) <= 255 {
+    packed_total(result, samples) <= repeats.promised_size(samples)
+  }
 
   // The list's table isn't measured, since its index can take a third as long as all the rounds.
   (grown, grown_size) = grow(samples)
   if repeats.fixed_list(samples) is some(list) and list.max_packed_size < grown_size {
-    list.fragments + spare_bytes(list.fragments, samples)
+    whole: Fragments = list.fragments + spare_bytes(list.fragments, samples)
+    proof repeats.covered_samples_keep_the_promise(whole, samples)
+    whole
   } else {
     grown
   }
@@ -53,6 +58,9 @@ pub fn learn(samples: [[u8]]) -> Fragments {
 
 // As many of the samples' other bytes as the table has room for, with the commonest first.
 fn spare_bytes(fragments: Fragments, samples: [[u8]]) -> List<Fragment> {
+  claim never panics
+  claim fragments.size + result.size <= max_fragments
+
   var candidates = List<Candidate>()
   for byte, count in byte_counts(samples) {
     fragment: Fragment = [u8(byte)]

@@ -4,7 +4,9 @@
 // *stray*. Joining neighbors seldom builds many repeated samples whole, since the steps on the way
 // would need more room than a table has.
 
-import ./format { Fragment, Fragments, max_fragment_size, max_fragments }
+part proofs/repeats
+
+import ./format { Fragment, Fragments, encoding, max_fragment_size, max_fragments }
 
 // `fragments` has each repeated sample and each byte of the strays. Any table that has them all
 // packs the samples to `max_packed_size` or less.
@@ -12,8 +14,18 @@ pub data FixedList { fragments: Fragments, max_packed_size: i128 }
 
 // Returns none if the fragments wouldn't fit in a table.
 pub fn fixed_list(samples: [[u8]]) -> FixedList? {
+  claim never panics
+  claim if codes_needed(samples) <= 255 { result is not none }
+  claim if result is some(list) {
+    covers(list.fragments, samples) and list.max_packed_size == promised_size(samples)
+  }
+
   var sightings = Map<[u8], Int>(), stray_bytes = [false; 256], max_packed_size: i128 = 0
-  for sample in samples {
+  for at, sample in samples {
+    // The short samples so far are counted, and the others' bytes and sizes are noted.
+    invariant are_sightings(sightings, samples[..at]) and 0 <= max_packed_size <= at * (1 << 48)
+    invariant are_long_strays(stray_bytes, max_packed_size, samples[..at])
+
     if 1 <= sample.size <= max_fragment_size {
       sightings.increment(sample)
     } else {
@@ -24,6 +36,15 @@ pub fn fixed_list(samples: [[u8]]) -> FixedList? {
 
   var needed = Set<Fragment>()
   for sample, count in sightings {
+    // Nothing is taken that isn't needed, and each sample that's done is provided for.
+    invariant are_needed(needed, stray_bytes, samples)
+    invariant every each in samples {
+      _rest.has(each) or provide_for(needed, stray_bytes, samples, each)
+    }
+
+    invariant max_packed_size == allowance_so_far(samples, each => _rest.has(each))
+
+    proof counting_one_value(samples, sample, each => _rest.has(each))
     if count >= 2 {
       needed.add(copy sample)
       max_packed_size += count
@@ -31,14 +52,23 @@ pub fn fixed_list(samples: [[u8]]) -> FixedList? {
       mark(edit stray_bytes, sample)
       max_packed_size += sample.size
     }
-
-    if needed.size > max_fragments { return none }
   }
 
+  prove max_packed_size == promised_size(samples)
+  spec repeated = needed
   for byte, is_stray in stray_bytes {
+    // Each stray byte so far is added, and takes at most one more code.
+    invariant every fragment in repeated { needed.has(fragment) }
+    invariant every done in 0..byte {
+      if stray_bytes[done] { needed.has([u8(done)]) }
+    }
+
+    invariant needed.size <= repeated.size + stray_bytes_below(samples, byte)
+
     if is_stray { needed.add([u8(byte)]) }
   }
 
+  proof no_more_than_are_repeated(repeated, samples)
   if needed.size > max_fragments { return none }
 
   // They were found in the samples' order, which mustn't matter.
@@ -46,5 +76,49 @@ pub fn fixed_list(samples: [[u8]]) -> FixedList? {
 }
 
 fn mark(edit seen: [Bool; 256], sample: [u8]) {
+  claim every byte: u8 { seen[byte] == ((old seen)[byte] or sample.has(byte)) }
+
   for byte in sample { seen[byte] = true }
+}
+
+// The rest of this file defines terms for the claims, with README.md's own numbers.
+
+pub spec fn is_repeated(samples: [[u8]], sample: [u8]) -> Bool {
+  1 <= sample.size <= 16 and samples.count(each => each == sample) >= 2
+}
+
+spec fn is_stray_byte(samples: [[u8]], byte: Int) -> Bool {
+  any sample in samples {
+    not is_repeated(samples, sample) and sample.any(each => each == byte)
+  }
+}
+
+// The number of different repeated samples, plus the number of different bytes in the strays.
+pub spec fn codes_needed(samples: [[u8]]) -> Int {
+  SpecSet.of(samples.filter(sample => is_repeated(samples, sample))).size()
+    + stray_bytes_below(samples, 256)
+}
+
+spec fn stray_bytes_below(samples: [[u8]], end: Int) -> Int {
+  range_list(0, end).count(byte => is_stray_byte(samples, byte))
+}
+
+// One byte for each repeated sample, each time that it's given, plus the size of the strays.
+pub spec fn promised_size(samples: [[u8]]) -> Int {
+  samples.sum(sample => allowance(samples, sample))
+}
+
+spec fn allowance(samples: [[u8]], sample: [u8]) -> Int {
+  if is_repeated(samples, sample) { 1 } else { sample.size }
+}
+
+// Whether a table has each repeated sample, and each byte of the strays.
+pub spec fn covers(fragments: Fragments, samples: [[u8]]) -> Bool {
+  every sample in samples {
+    if is_repeated(samples, sample) {
+      fragments.has(sample)
+    } else {
+      every byte in sample { fragments.has([byte]) }
+    }
+  }
 }
