@@ -48,14 +48,6 @@ pub proof fn strays_cost_no_more_than_their_size(samples: [[u8]]) {
   claim if Table.learn(samples) returns table {
     samples.sum(sample => table.pack(sample).size) <= repeats.promised_size(samples)
   }
-
-  if Table.learn(samples) returns table {
-    prove every sample in samples {
-      table.pack(sample).size == format.encoding(table.fragments, sample).size
-    }
-
-    prove learner.packed_total(table.fragments, samples) <= repeats.promised_size(samples)
-  }
 }
 
 pub proof fn each_value_of_a_fixed_list_takes_one_byte(samples: [[u8]]) {

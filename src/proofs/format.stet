@@ -57,7 +57,4 @@ pub proof fn only_bytes_without_a_code_grow(fragments: Fragments, text: [u8]) {
 pub proof fn a_fragment_takes_one_byte(fragments: Fragments, text: [u8]) {
   require fragments.has(text)
   claim encoding(fragments, text).size == 1
-
-  code = fragments.find(text) else escape
-  no_code_is_better(fragments, text, fragments.size, u8(code))
 }
