@@ -29,4 +29,12 @@ fn main() {
 
   noise = rng.bytes(10_000_000)
   check(table.unpack(table.pack(noise)) == noise, "the noise didn't read back")
+
+  // A fixed list, among many strays that are all different and have only the ten digits.
+  values = List.filled_by(245, _ => rng.bytes(16))
+  strays = List.filled_by(20_000, at => "{at}")
+  samples = List.filled_by(100_000, at => values[at % 245][..]) + strays.map(stray => stray.bytes)
+  listed = Table.learn(samples)
+  total = samples.sum(sample => listed.pack(sample).size)
+  check(total <= 100_000 + strays.sum(stray => stray.size), "the list wasn't learned whole")
 }
