@@ -21,32 +21,40 @@ pub fn fixed_list(samples: [[u8]]) -> FixedList? {
   }
 
   var sightings = Map<[u8], Int>(), stray_bytes = [false; 256], max_packed_size: i128 = 0
+  var needed = Set<Fragment>()
   for at, sample in samples {
     // The short samples so far are counted, and the others' bytes and sizes are noted.
     invariant are_sightings(sightings, samples[..at]) and 0 <= max_packed_size <= at * (1 << 48)
     invariant are_long_strays(stray_bytes, max_packed_size, samples[..at])
+    invariant are_repeated(needed, samples[..at])
 
     if 1 <= sample.size <= max_fragment_size {
-      sightings.increment(sample)
+      edit count = sightings.get_or_insert(sample, 0)
+      count += 1
+      if count == 2 { needed.add(copy sample) }
+
+      // Counting millions of different samples is slow, so this stops as soon as it's no use.
+      if needed.size > max_fragments {
+        proof no_more_than_are_repeated(needed, samples, at + 1)
+        return none
+      }
     } else {
       mark(edit stray_bytes, sample)
       max_packed_size += sample.size
     }
   }
 
-  var needed = Set<Fragment>()
   for sample, count in sightings {
-    // Nothing is taken that isn't needed, and each sample that's done is provided for.
-    invariant are_needed(needed, stray_bytes, samples)
+    // Only strays' bytes are marked, and all of those of the strays that are done.
+    invariant every byte: u8 { not stray_bytes[byte] or is_stray_byte(samples, byte) }
     invariant every each in samples {
-      _rest.has(each) or provide_for(needed, stray_bytes, samples, each)
+      _rest.has(each) or is_repeated(samples, each) or each.all(byte => stray_bytes[byte])
     }
 
     invariant max_packed_size == allowance_so_far(samples, each => _rest.has(each))
 
     proof counting_one_value(samples, sample, each => _rest.has(each))
     if count >= 2 {
-      needed.add(copy sample)
       max_packed_size += count
     } else {
       mark(edit stray_bytes, sample)
@@ -68,7 +76,7 @@ pub fn fixed_list(samples: [[u8]]) -> FixedList? {
     if is_stray { needed.add([u8(byte)]) }
   }
 
-  proof no_more_than_are_repeated(repeated, samples)
+  proof no_more_than_are_repeated(repeated, samples, samples.size)
   if needed.size > max_fragments { return none }
 
   // They were found in the samples' order, which mustn't matter.

@@ -21,22 +21,10 @@ spec fn are_long_strays(bytes: [Bool; 256], size: Int, samples: [[u8]]) -> Bool 
   }
 }
 
-spec fn are_needed(whole: Set<Fragment>, bytes: [Bool; 256], samples: [[u8]]) -> Bool {
-  (every fragment in whole { is_repeated(samples, fragment) })
-    and every byte: u8 { not bytes[byte] or is_stray_byte(samples, byte) }
-}
-
-spec fn provide_for(
-  whole: Set<Fragment>,
-  bytes: [Bool; 256],
-  samples: [[u8]],
-  sample: [u8],
-) -> Bool {
-  if is_repeated(samples, sample) {
-    whole.has(sample)
-  } else {
-    every byte in sample { bytes[byte] }
-  }
+// Whether `found` has just the repeated samples.
+spec fn are_repeated(found: Set<Fragment>, samples: [[u8]]) -> Bool {
+  (every fragment in found { is_repeated(samples, fragment) })
+    and every sample in samples { not is_repeated(samples, sample) or found.has(sample) }
 }
 
 spec fn allowance_so_far(samples: [[u8]], is_left: fn([u8]) -> Bool) -> Int {
@@ -55,12 +43,17 @@ pub proof fn covered_samples_keep_the_promise(fragments: Fragments, samples: [[u
   }
 }
 
-proof fn no_more_than_are_repeated(found: Set<Fragment>, samples: [[u8]]) {
+// What's repeated in the first `done` samples is repeated in them all.
+proof fn no_more_than_are_repeated(found: Set<Fragment>, samples: [[u8]], done: Int) {
   spec repeated = SpecSet.of(samples.filter(sample => is_repeated(samples, sample)))
 
-  require every fragment in found { is_repeated(samples, fragment) }
+  require 0 <= done <= samples.size, are_repeated(found, samples[..done])
 
   claim found.size <= repeated.size()
+
+  prove every fragment in found { is_repeated(samples, fragment) } by {
+    count_join(samples[..done], samples[done..], each => each == fragment)
+  }
 
   pigeonhole(found.keys(), fragment => fragment[..], repeated.keys())
 }
