@@ -51,9 +51,7 @@ proof fn no_more_than_are_repeated(found: Set<Fragment>, samples: [[u8]], done: 
 
   claim found.size <= repeated.size()
 
-  prove every fragment in found { is_repeated(samples, fragment) } by {
-    count_join(samples[..done], samples[done..], each => each == fragment)
-  }
+  prove every fragment in found { is_repeated(samples, fragment) }
 
   pigeonhole(found.keys(), fragment => fragment[..], repeated.keys())
 }
