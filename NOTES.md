@@ -1,7 +1,7 @@
 # Notes
 
 ## Open questions
-None.
+- **Does the limit of a quarter more time for learning reach to many millions of different short samples?** Here it's missed there. Up to 3 million, learning takes at most about a quarter longer than it did without rule 10, and usually less time. With 10 million random 5-byte samples it takes 30 to 60% longer, since each has to be looked up to see whether it's repeated. A filter ahead of that lookup should mend it, for more code and proof.
 
 ## Rules that must always hold
 1. I get back exactly the string that I packed, from its packed bytes and the table alone, however unlike the samples it is.
@@ -19,7 +19,7 @@ None.
 - Learning needn't find the best table. Rules 6, 8 and 10 are all that it promises about size.
 - Strings with nothing in common don't shrink. Random 16-byte identifiers typically grow by about half with a table learned from 10 others, by 3 or 4% with 100, and by about 0.4% with 2,000.
 - Learning joins two neighbors only if it saw them together at least twice, and never across two samples.
-- Room that's left in a learned table goes to the single bytes of the samples, and never to bytes that they lack.
+- Room that's left in a learned table goes to the single bytes of the samples, and never to bytes that they lack. If a fixed list leaves room for only some, the commonest get it, and the lower byte wins a tie.
 - Learning from no samples gives an empty table, which escapes every byte.
 - A table's fragments are pieces of its samples, so a saved table is as private as they are.
 - `Table.of` and `Table.load` accept a fragment that's there twice. Both of its codes unpack, and `pack` uses the lower.

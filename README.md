@@ -53,7 +53,7 @@ These hold for every table and string, as long as memory lasts, and are about th
 - A string grows by at most one byte for each of its bytes that isn't a fragment by itself, so none more than doubles.
 - Under one table, two packed strings are equal exactly when their originals are.
 - A table that's saved and loaded has the same fragments, and packs and unpacks as it did before. It takes at most 4,344 bytes.
-- A saved table is refused if any one byte is changed, if it's cut short, or if it has bytes after it. Other damage is left to its CRC-32, which is checked on every load and can match by chance.
+- A saved table is refused if any one byte is changed, if it's cut short, or if it has bytes after it. Other damage is left to its CRC-32, which is checked on every load, but can match by chance and is no defense against forgery.
 - `unpack` refuses just the bytes that have an unknown code or an unfinished escape, and `unpack_into` then leaves its list as it was.
 - A learned table doesn't make its own samples larger in total, unless they use all 256 byte values, which UTF-8 text never does. Then they grow by at most one byte for each use of the rarest value. This holds because `learn` measures the tables that it grows, and falls back on one of single bytes.
 - Up to 255 different samples of 1 to 16 bytes, each given at least twice, pack to exactly one byte each, with or without empty samples. With strays, the total keeps to the bound in "Fixed lists of values", within the limit that's given there.
@@ -63,7 +63,7 @@ These hold for every table and string, as long as memory lasts, and are about th
 Apart from fixed lists, no proof says that learning makes anything smaller. It's a heuristic, so it may not find the best table, and it can't help strings that have nothing in common. Random 16-byte identifiers typically grow by about half with a table learned from 10 others, by 3 or 4% with 100, and by about 0.4% with 2,000.
 - How much strings like the samples shrink. test/quality.stet makes up paths, email addresses, URLs, identifiers and UUIDs, and fails if any kind packs about 0.5% worse than it does now.
 - That learning keeps its best round, and what it reckons each fragment saves.
-- That the samples' order doesn't matter, that fragments are pieces of the samples, that a pair seen once isn't joined, and that spare room goes to single bytes.
+- That the samples' order doesn't matter, that fragments are pieces of the samples, that a pair seen once isn't joined, and that spare room goes to the samples' single bytes.
 - That what `pack` returns holds little more memory than its bytes. No claim sees a list's spare room.
 - Which failure a call reports, and its message.
 
@@ -79,4 +79,4 @@ Apart from fixed lists, no proof says that learning makes anything smaller. It's
 | 8,900 URLs | 49 | 2.3 | 1.0 | 90 MB/s | 1,150 MB/s |
 | 100,000 file paths | 77 | 3.5 | 1.2 | 90 MB/s | 1,450 MB/s |
 
-Learning took 40 to 100 ms, and it reads every sample up to 36 times. In memory, a table has an index of a few hundred KB, and at most about 3 MB, so load it once and keep it.
+Learning took 40 to 100 ms, and it reads every sample up to 38 times. While it runs, it also keeps a count for each different sample of up to 16 bytes. In memory, a table has an index of a few hundred KB, and at most about 3 MB, so load it once and keep it.
