@@ -1,22 +1,29 @@
 # Notes
 
 ## Open questions
-- **Does the limit of a quarter more time for learning reach to many millions of different short samples?** Here it's missed there. Up to 3 million, learning takes at most about a quarter longer than it did without rule 10, and usually less time. With 10 million random 5-byte samples it takes 30 to 60% longer, since each has to be looked up to see whether it's repeated. A filter ahead of that lookup should mend it, for more code and proof.
+None.
 
 ## Rules that must always hold
 1. I get back exactly the string that I packed, from its packed bytes and the table alone, however unlike the samples it is.
 2. No shorter bytes would unpack to my string under the same table.
 3. Under one table, two strings that `pack` wrote are equal exactly when their originals are.
 4. A table that I saved and loaded packs and unpacks just as it did before.
-5. A saved table is always refused if one byte is changed, if it's cut short or if it has extra bytes. Other damage is left to its checksum, a CRC-32, which is no defense against forgery. No bytes that I load or unpack crash my program.
+5. A saved table or column is always refused if one byte is changed, if it's cut short or if it has extra bytes, and neither loads as the other. Other damage is left to its checksum, a CRC-32, which is no defense against forgery. No bytes that I load or unpack crash my program.
 6. A table learned from my samples doesn't make those samples larger in total, unless they use all 256 byte values, which UTF-8 text never does. Then they grow by at most one byte for each use of the rarest value.
 7. A string grows by at most one byte for each of its bytes that isn't a fragment by itself.
 8. Learning doesn't get worse: the paths, email addresses, URLs, identifiers and UUIDs that test/quality.stet makes up shrink by at least its ratios, with tables learned from others like them. How much my own strings shrink depends on how much they share.
 9. Keeping my strings packed saves memory: what `pack` returns holds little more than its packed bytes, however long the original was.
 10. If my samples are up to 255 different strings of 1 to 16 bytes, each given at least twice, each packs to one byte. Strays don't spoil that total. Call a sample *repeated* if it has 1 to 16 bytes and is among the samples, whole, at least twice. If the different repeated samples and the different byte values in all the others come to 255 or less, the samples pack in total to no more than one byte for each repeated sample, each time that it's given, plus the unpacked size of the others.
+11. Each position of my column gives back exactly the string that I put there, whatever I've since added, relearned, saved or loaded.
+12. A search of my column finds every position whose string matches, and no other, in rising order.
+13. Relearning never makes my column's packed total larger. It gives the column that my strings would make afresh if that's smaller, and otherwise changes nothing.
+14. The same list always makes the same column. Rules 6 and 10 hold for it with all of its strings counted as the samples. In any order, the kinds of rule 8 pack to at most about a tenth more than with 2,000 random samples.
+15. Bytes that were forged to match a column's checksum are either refused, or give a column that reads and searches correctly throughout. No number in them can exhaust my memory.
+16. Call a string *short* if it packs to under 128 bytes. My saved column takes at most its saved table, its packed total, 1 byte for each short string, 8 for each other, and 32 more. In memory, apart from its table, a large column of short strings that was just made, loaded or changed by relearning takes at most its packed total plus 2 bytes a string.
+17. Reading a position takes no longer as my column grows, and nor does adding a string, on average. A search never holds the whole column unpacked, and one for equals is faster than reading every string. Making a column of a million 50-byte strings takes a few seconds at most.
 
 ## Other rules
-- Learning needn't find the best table. Rules 6, 8 and 10 are all that it promises about size.
+- Learning needn't find the best table. Rules 6, 8, 10 and 14 are all that it promises about size.
 - Strings with nothing in common don't shrink. Random 16-byte identifiers typically grow by about half with a table learned from 10 others, by 3 or 4% with 100, and by about 0.4% with 2,000.
 - Learning joins two neighbors only if it saw them together at least twice, and never across two samples.
 - Room that's left in a learned table goes to the single bytes of the samples, and never to bytes that they lack. If a fixed list leaves room for only some, the commonest get it, and the lower byte wins a tie.
