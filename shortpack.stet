@@ -2,9 +2,12 @@
 
 pub module
 
+part src/column
+
 import ./src/format { max_fragment_size, max_fragments }
 import ./src/learner
 import ./src/packer { Packer }
+import ./src/records { Records }
 import ./src/repeats
 import ./src/saved
 import ./src/unpacker { Unpacker }

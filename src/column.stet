@@ -1,0 +1,44 @@
+// A column keeps any number of strings packed under one table.
+
+part of shortpack
+
+// A position that was asked for, and the number of strings that the column had.
+pub data BadPosition { position: Int, count: Size }
+
+BadPosition is Shown {
+  fn text(self) -> Text {
+    "there's no position {@position} in a column whose count is {@count}"
+  }
+}
+
+// Strings of any bytes and length, packed under one table, at positions counted from 0.
+pub type Column { pub readonly table: Table, packed: Records }
+
+// Starts an empty column that packs with this table.
+pub fn Column.new(take table: Table) -> Column { Column { table, packed: Records() } }
+
+// The number of strings.
+pub fn Column.count(self) -> Size { @packed.count }
+
+// The total size of the strings' shortest encodings.
+pub fn Column.packed_total(self) -> Size { @packed.total }
+
+// Adds a string at the end, and returns its position. The table doesn't change.
+pub fn Column.add(edit self, text: [u8]) -> ignorable Size {
+  position = @packed.count
+  @packed.push(@table.pack(text))
+  position
+}
+
+// Returns the string at a position. For a Text, call `into_text()` on the result.
+pub fn Column.read(self, position: Int) -> List<u8> fails BadPosition {
+  var text = List<u8>()
+  @read_into(position, edit text)
+  text
+}
+
+// Like `read`, but appends to `out`, which is left as it was if the call fails.
+pub fn Column.read_into(self, position: Int, edit out: List<u8>) fails BadPosition {
+  if not (0 <= position < @packed.count) { fail BadPosition { position, count: @packed.count } }
+  @table.unpack_into(@packed.item(position), edit out) catch _ { never }
+}

@@ -1,0 +1,17 @@
+// What the tests of columns share.
+import shortpack { BadPosition, Column, Table }
+
+pub const six_strings: List<Text> = ["abcd", "abc", "ab", "", "abcd", "xab"]
+
+pub fn small_column() -> Column {
+  var column = Column.new(Table.of(["ab", "abc", "cd", "a"]))
+  for at, text in six_strings { expect column.add(text) == at }
+  column
+}
+
+pub fn expect_holds(column: Column, strings: [[u8]]) {
+  expect column.count() == strings.size
+  expect column.packed_total() == strings.sum(text => column.table.pack(text).size)
+  for at, text in strings { expect column.read(at) == text }
+  expect column.read(strings.size) fails BadPosition { .. }
+}
