@@ -42,3 +42,15 @@ pub fn Column.read_into(self, position: Int, edit out: List<u8>) fails BadPositi
   if not (0 <= position < @packed.count) { fail BadPosition { position, count: @packed.count } }
   @table.unpack_into(@packed.item(position), edit out) catch _ { never }
 }
+
+// Returns the positions of the strings that equal `text`, in rising order. It unpacks nothing.
+pub fn Column.find_equal(self, text: [u8]) -> List<Size> {
+  key = @table.pack(text)
+  @packed.positions_where(packed => packed == key)
+}
+
+// Returns the positions of the strings that begin with `prefix`, in rising order.
+pub fn Column.find_starting_with(self, prefix: [u8]) -> List<Size> {
+  // Packing the prefix wouldn't do, since what follows it can change how it's packed.
+  @packed.positions_where(packed => @table.unpacker.starts_with(packed, prefix))
+}

@@ -42,6 +42,18 @@ pub fn Records.item(self, position: Size) -> [u8] {
   (cut(rest) else never).0
 }
 
+// The positions of the items that pass the test, in rising order.
+pub inline fn Records.positions_where(self, matches: fn([u8]) -> Bool) -> List<Size> {
+  var positions = List<Size>(), rest = @bytes[..]
+  for position in 0..@count {
+    (item, after) = cut(rest) else never
+    if matches(item) { positions.push(position) }
+    rest = after
+  }
+
+  positions
+}
+
 // Returns the first item and the bytes after it, or none if they don't begin with a whole record.
 inline fn cut(bytes: [u8]) -> ([u8], [u8])? {
   var size = Int(try bytes.first()), start = 1

@@ -63,3 +63,23 @@ pub fn Unpacker.unpack_into(self, packed: [u8], edit out: List<u8>) fails BadPac
     }
   }
 }
+
+// Whether the unpacked string begins with `prefix`. It stops at the first fragment that settles it.
+pub fn Unpacker.starts_with(self, packed: [u8], prefix: [u8]) -> Bool {
+  proved require is_packed(@fragments, packed)
+
+  var codes = packed, wanted = prefix
+  while not wanted.is_empty() {
+    code = codes.first() else return false
+    if @padded.get(code) is some(fragment) {
+      size = min(fragment.size, wanted.size)
+      if fragment.block[..size] != wanted[..size] { return false }
+      (codes, wanted) = (codes[1..], wanted[size..])
+    } else {
+      if codes[1] != wanted[0] { return false }
+      (codes, wanted) = (codes[2..], wanted[1..])
+    }
+  }
+
+  true
+}

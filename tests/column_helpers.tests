@@ -15,3 +15,9 @@ pub fn expect_holds(column: Column, strings: [[u8]]) {
   for at, text in strings { expect column.read(at) == text }
   expect column.read(strings.size) fails BadPosition { .. }
 }
+
+pub fn expect_searches_match(column: Column, strings: [[u8]], key: [u8]) {
+  positions = List.filled_by(strings.size, at => at)
+  expect column.find_equal(key) == positions.filter(at => strings[at] == key)
+  expect column.find_starting_with(key) == positions.filter(at => strings[at].starts_with(key))
+}
