@@ -10,6 +10,7 @@ import ./src/packer { Packer }
 import ./src/records { Records }
 import ./src/repeats
 import ./src/saved
+import ./src/saved_column
 import ./src/unpacker { Unpacker }
 
 pub type Fragment = format.Fragment

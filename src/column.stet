@@ -2,6 +2,8 @@
 
 part of shortpack
 
+pub type BadColumn = saved_column.BadColumn
+
 // A position that was asked for, and the number of strings that the column had.
 pub data BadPosition { position: Int, count: Size }
 
@@ -53,4 +55,27 @@ pub fn Column.find_equal(self, text: [u8]) -> List<Size> {
 pub fn Column.find_starting_with(self, prefix: [u8]) -> List<Size> {
   // Packing the prefix wouldn't do, since what follows it can change how it's packed.
   @packed.positions_where(packed => @table.unpacker.starts_with(packed, prefix))
+}
+
+// Returns the column, with its table, as bytes that `load` reads.
+pub fn Column.save(self) -> List<u8> { saved_column.write(@table.fragments, @packed.bytes) }
+
+// Reads a column that was saved, which then behaves just as the original does.
+pub fn Column.load(bytes: [u8]) -> Column fails BadColumn {
+  (fragments, body) = saved_column.read(bytes)
+
+  // Forged bytes could spell a string in a way that `pack` doesn't, and `find_equal` would miss it.
+  // So each string is packed again, and has to come out the same.
+  var column = Column(Table.build(fragments)), rest = body, text = List<u8>()
+  while not rest.is_empty() {
+    (packed, after) = records.cut(rest) else fail :damaged
+    text.clear()
+    column.table.unpack_into(packed, edit text) catch _ { fail :damaged }
+    column.add(text)
+    rest = after
+  }
+
+  if column.packed.bytes != body { fail :damaged }
+  column.packed.shrink_to_fit()
+  column
 }

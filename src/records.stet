@@ -34,6 +34,12 @@ pub fn Records.push(edit self, item: [u8]) {
   @total += item.size
 }
 
+// Gives back the room that `push` kept for more items.
+pub fn Records.shrink_to_fit(edit self) {
+  @bytes.shrink_to_fit()
+  @starts.shrink_to_fit()
+}
+
 pub fn Records.item(self, position: Size) -> [u8] {
   require position < @count
 
@@ -55,7 +61,7 @@ pub inline fn Records.positions_where(self, matches: fn([u8]) -> Bool) -> List<S
 }
 
 // Returns the first item and the bytes after it, or none if they don't begin with a whole record.
-inline fn cut(bytes: [u8]) -> ([u8], [u8])? {
+pub inline fn cut(bytes: [u8]) -> ([u8], [u8])? {
   var size = Int(try bytes.first()), start = 1
   if size == long_mark {
     (size, start) = (Int((try bytes.le64(0)) / 256), long_header_size)

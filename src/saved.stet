@@ -14,7 +14,7 @@ import ./format { Fragment, Fragments, max_fragment_size }
 const magic = "SPK"
 const version = 1
 const header_size = 5
-const checksum_size = 4
+pub const checksum_size = 4
 
 // Why some bytes aren't a saved table.
 pub type BadTable = not_a_table | unknown_version(u8) | damaged
@@ -36,15 +36,21 @@ pub fn write(fragments: Fragments) -> List<u8> {
   var out = copy magic.bytes
   out.push(version)
   out.push(u8(fragments.size))
+  put_fragments(fragments, edit out)
+  out.put_le32(crc.crc32(0, out))
+  out
+}
+
+pub fn put_fragments(fragments: Fragments, edit out: List<u8>) {
+  claim out == old out + listed(fragments)
+  claim out.size <= old out.size + fragments.size * (1 + max_fragment_size)
+
   for code, fragment in fragments {
-    invariant out == header(fragments) + listed(fragments[..code])
+    invariant out == old out + listed(fragments[..code])
 
     out.push(u8(fragment.size))
     out.extend(fragment)
   }
-
-  out.put_le32(crc.crc32(0, out))
-  out
 }
 
 pub fn read(saved: [u8]) -> Fragments fails BadTable {
@@ -63,7 +69,7 @@ pub fn read(saved: [u8]) -> Fragments fails BadTable {
 }
 
 // Returns none unless `body` holds just that many fragments.
-fn read_fragments(body: [u8], count: u8) -> Fragments? {
+pub fn read_fragments(body: [u8], count: u8) -> Fragments? {
   claim if result is some(found) { found.size == count and body == listed(found) }
   claim every original: Fragments {
     if original.size == count and body == listed(original) {
@@ -97,7 +103,7 @@ pub spec fn is_saved(saved: [u8], fragments: Fragments) -> Bool {
 
 spec fn header(fragments: Fragments) -> [u8] { magic.bytes + [version, u8(fragments.size)] }
 
-spec fn listed(fragments: [Fragment]) -> [u8] {
+pub spec fn listed(fragments: [Fragment]) -> [u8] {
   fragments.flat_map(fragment => [u8(fragment.size)] + fragment)
 }
 
