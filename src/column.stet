@@ -19,6 +19,15 @@ pub type Column { pub readonly table: Table, packed: Records }
 // Starts an empty column that packs with this table.
 pub fn Column.new(take table: Table) -> Column { Column { table, packed: Records() } }
 
+// Makes a column of these strings, with a table that it learns for them. What `Table.learn`
+// promises of its samples holds for all of them. The same list always gives the same column.
+pub fn Column.of(strings: [[u8]]) -> Column {
+  var column = Column(Table.build(learner.learn_for_column(strings)))
+  for text in strings { column.add(text) }
+  column.packed.shrink_to_fit()
+  column
+}
+
 // The number of strings.
 pub fn Column.count(self) -> Size { @packed.count }
 

@@ -14,6 +14,7 @@ import ./format {
 }
 import ./packer { Packer }
 import ./repeats
+import ./sampler
 
 const rounds = 32
 
@@ -45,8 +46,28 @@ pub fn learn(samples: [[u8]]) -> Fragments {
     packed_total(result, samples) <= repeats.promised_size(samples)
   }
 
-  // The list's table isn't measured, since its index can take a third as long as all the rounds.
   (grown, grown_size) = grow(samples)
+  or_fixed_list(grown, grown_size, samples)
+}
+
+// Like `learn`, and with the same promises, but the rounds only read some of the strings.
+pub fn learn_for_column(strings: [[u8]]) -> Fragments {
+  (sampled, _) = grow(sampler.draw(strings))
+  var best: Fragments = sampled + spare_bytes(sampled, strings), best_size = measure(best, strings)
+
+  // The samples may have missed bytes that then cost more in escapes than the fragments save.
+  if best_size > sampler.total_size(strings) {
+    bytes = commonest_bytes(strings)
+    bytes_size = measure(bytes, strings)
+    if bytes_size < best_size { (best, best_size) = (bytes, bytes_size) }
+  }
+
+  or_fixed_list(best, best_size, strings)
+}
+
+// Returns the table that was grown, unless a fixed list's table is sure to beat it.
+fn or_fixed_list(take grown: Fragments, grown_size: Total, samples: [[u8]]) -> Fragments {
+  // The list's table isn't measured, since its index can take a third as long as all the rounds.
   if repeats.fixed_list(samples) is some(list) and list.max_packed_size < grown_size {
     whole: Fragments = list.fragments + spare_bytes(list.fragments, samples)
     proof repeats.covered_samples_keep_the_promise(whole, samples)

@@ -1,9 +1,10 @@
-// Checks how well learned tables pack strings that weren't among their samples.
+// Checks how well learned tables pack strings that weren't among their samples, and that a column
+// picks its own samples about as well as chance would.
 //
 // Any table round trips, so only sizes show that learning has got worse. The strings come from
 // fixed seeds, and each floor is about 0.5% under what was measured. Raise it if learning improves.
 import random { Rng }
-import shortpack { Table }
+import shortpack { Column, Table }
 
 // `floor` is how many times smaller the strings must get, with a table from that many samples.
 table Case    | kind: Kind  | samples: Size | floor: F64 {
@@ -32,7 +33,33 @@ fn main() -> u8 {
     }
   }
 
+  for at, kind in Kind.all {
+    ratio = worst_column(kind, Kind.all[(at + 1) % Kind.all.size])
+    Console.print("{kind.name} columns: {ratio.to_fixed(3)} times the size with random samples")
+    if ratio > 1.1 {
+      Log.line("{kind.name} columns should be within a tenth of that size")
+      status = 1
+    }
+  }
+
   status
+}
+
+// The worst of a column that's in no order, one that's sorted, and one that alternates two kinds.
+fn worst_column(kind: Kind, other: Kind) -> F64 {
+  var rng = random.new(1)
+  shuffled = List.filled_by(50_000, _ => draw(edit rng, kind))
+  mixed = List.filled_by(50_000, at => draw(edit rng, if at % 2 == 0 { kind } else { other }))
+
+  var worst = 0.0
+  for texts in [shuffled, shuffled.sorted(), mixed] {
+    strings = texts.map(text => text.bytes)
+    table = Table.learn(rng.sample(strings, 2000))
+    usual_size = strings.sum(text => table.pack(text).size)
+    worst = max(worst, F64(Column.of(strings).packed_total()) / F64(usual_size))
+  }
+
+  worst
 }
 
 fn times_smaller(case: Case) -> F64 {

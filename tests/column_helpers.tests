@@ -21,3 +21,9 @@ pub fn expect_searches_match(column: Column, strings: [[u8]], key: [u8]) {
   expect column.find_equal(key) == positions.filter(at => strings[at] == key)
   expect column.find_starting_with(key) == positions.filter(at => strings[at].starts_with(key))
 }
+
+pub fn column_of(strings: [List<u8>]) -> Column { Column.of(strings.map(text => text[..])) }
+
+pub fn order_number(number: Int) -> List<u8> { copy "ORD-2026-{number.zero_pad(7)}".bytes }
+
+pub fn address(number: Int) -> List<u8> { copy "user{number}@example.com".bytes }
