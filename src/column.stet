@@ -66,6 +66,16 @@ pub fn Column.find_starting_with(self, prefix: [u8]) -> List<Size> {
   @packed.positions_where(packed => @table.unpacker.starts_with(packed, prefix))
 }
 
+// For when the strings have drifted from the table. The column becomes the one that its strings
+// would make afresh, if that has a smaller packed total, and the result says whether it did.
+pub fn Column.relearn(edit self) -> ignorable Bool {
+  strings = List.filled_by(@packed.count, position => @read(position) catch _ { never })
+  fresh = Column.of(strings.map(text => text[..]))
+  if fresh.packed.total >= @packed.total { return false }
+  self = fresh
+  true
+}
+
 // Returns the column, with its table, as bytes that `load` reads.
 pub fn Column.save(self) -> List<u8> { saved_column.write(@table.fragments, @packed.bytes) }
 

@@ -64,6 +64,7 @@ test "a column of no strings finds nothing, and takes any string later" {
   expect column.find_equal("").is_empty() and column.find_starting_with("").is_empty()
   expect column.read(0) fails BadPosition { position: 0, count: 0 }
 
+  expect not column.relearn()
   column = Column.load(column.save())
   noise = rng.bytes(1_000_000)
   strings = ["a".bytes, noise[..], "b".bytes]
