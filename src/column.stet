@@ -69,11 +69,23 @@ pub fn Column.find_starting_with(self, prefix: [u8]) -> List<Size> {
 // For when the strings have drifted from the table. The column becomes the one that its strings
 // would make afresh, if that has a smaller packed total, and the result says whether it did.
 pub fn Column.relearn(edit self) -> ignorable Bool {
-  strings = List.filled_by(@packed.count, position => @read(position) catch _ { never })
-  fresh = Column.of(strings.map(text => text[..]))
+  unpacked = @unpack_all()
+  fresh = Column.of(List.filled_by(unpacked.count, position => unpacked.item(position)))
   if fresh.packed.total >= @packed.total { return false }
   self = fresh
   true
+}
+
+// A list for each string would take several times the memory.
+fn Column.unpack_all(self) -> Records {
+  var unpacked = Records(), text = List<u8>()
+  for position in 0..@packed.count {
+    text.clear()
+    @read_into(position, edit text) catch _ { never }
+    unpacked.push(text)
+  }
+
+  unpacked
 }
 
 // Returns the column, with its table, as bytes that `load` reads.

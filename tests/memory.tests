@@ -1,6 +1,6 @@
 // Packing is meant to save memory, so a packed string mustn't hold much more than its own bytes.
 import random
-import shortpack { Table }
+import shortpack { Column, Table }
 import tasks
 
 // Keeps this many packed copies of the text. The test fails if that takes over `limit` bytes.
@@ -42,4 +42,49 @@ test "a packed string holds little more than its bytes, whether it shrank or gre
   // An allocator may round a block up by a quarter.
   allowed = table.pack(text[..size]).size * 5 / 4 + list_overhead
   keep_packed(table, text[..size], 1000, 1000 * allowed)
+}
+
+type Source = made | loaded | relearned
+
+// A limit only sees the peak, so this is allocated once the column is made, to set a higher one.
+const ballast_size = 64 << 20
+
+test "a large column of short strings takes at most its packed total and two bytes a string" {
+  set_time_limit(120s)
+
+  // The limit also counts the table, and is itself off by tens of KB. So the table is small, and
+  // the strings are many.
+  runs = List.filled_by(50, size => "z".repeat(size))
+  strings = List.filled_by(560_000, at => runs[at % 50].bytes)
+  made = Column.of(strings)
+  saved = made.save()
+  source = each(Source.all)
+
+  limit = made.packed_total() + 2 * strings.size + ballast_size
+  _ = tasks.isolated(limits: tasks.Limits { memory: limit }, () => {
+    var column = Column.new(Table.of(["z"]))
+    match source {
+      :made => column = Column.of(strings)
+      :loaded => column = Column.load(saved)
+      :relearned => {
+        for text in strings { column.add(text) }
+        column.relearn()
+      }
+    }
+
+    ballast = List.filled(ballast_size, u8(0))
+    expect ballast.size == ballast_size and column.packed_total() == made.packed_total()
+  })
+}
+
+test "a search doesn't unpack the column, or even the whole of one string" {
+  fragment = "0123456789abcdef"
+  var column = Column.new(Table.of([fragment]))
+  column.add(fragment.repeat(20_000))
+  for _ in 0..20_000 { column.add(fragment) }
+
+  _ = tasks.isolated(limits: tasks.Limits { memory: 50_000 }, () => {
+    expect column.find_equal(fragment.repeat(2)).is_empty()
+    expect column.find_starting_with(fragment + "0") == [0]
+  })
 }

@@ -1,0 +1,68 @@
+// Takes a column of a million 50-byte strings through every call, and prints how long each took.
+import random
+import shortpack { Column }
+
+const count = 1_000_000
+
+fn check(holds: Bool, problem: Str) {
+  if not holds { panic("{problem}") }
+}
+
+// The best of some tries, since the machine may be busy.
+fn timed<E>(name: Str, tries: Int, work: fn() fails E) -> Duration fails E {
+  var best = 24h
+  for _ in 0..tries {
+    start = Clock.monotonic()
+    work()
+    best = min(best, Clock.monotonic() - start)
+  }
+
+  Console.print("{name}: {best.ms()} ms")
+  best
+}
+
+fn main() {
+  var rng = random.new(1)
+  urls = List.filled_by(count, _ => {
+    order = rng.below(1_000_000).zero_pad(7)
+    "https://shop{rng.between(10, 99)}.example.com/orders/{order}?page={rng.between(10, 19)}"
+  })
+
+  var column = Column.of([]), text = List<u8>(), found = List<Size>()
+  making = timed("make", 2, () => { column = Column.of(urls.map(url => url.bytes)) })
+  check(making < 10s, "making the column took more than a few seconds")
+
+  reading = timed("read all", 5, () => {
+    for at in 0..count {
+      text.clear()
+      column.read_into(at, edit text)
+    }
+  })
+
+  positions = List.filled_by(count, at => at)
+  searching = timed("find equal", 5, () => { found = column.find_equal(urls[7]) })
+  check(found == positions.filter(at => urls[at] == urls[7]), "the wrong URLs were equal")
+  check(searching < reading, "searching for equals was no faster than reading every string")
+
+  prefix = urls[7][..38]
+  _ = timed("find prefix", 5, () => { found = column.find_starting_with(prefix) })
+  check(found == positions.filter(at => urls[at].starts_with(prefix)), "the wrong URLs began so")
+
+  // These wouldn't end if adding took longer as the column grew.
+  orders = List.filled_by(count, at => "ORD-2026-{at.zero_pad(7)}")
+  _ = timed("add as many orders", 1, () => {
+    for order in orders { column.add(order) }
+  })
+
+  drifted = column.packed_total()
+  _ = timed("relearn", 1, () => { column.relearn() })
+  check(column.packed_total() * 2 < drifted, "relearning hardly helped")
+
+  saved = column.save()
+  allowed = column.table.save().size + column.packed_total() + column.count() + 32
+  check(saved.size <= allowed, "the saved column is too large")
+  _ = timed("load", 1, () => { column = Column.load(saved) })
+  for at, original in urls + orders {
+    check(column.read(at) == original.bytes, "a string didn't read back")
+  }
+}
