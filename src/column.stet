@@ -14,14 +14,29 @@ BadPosition is Shown {
 }
 
 // Strings of any bytes and length, packed under one table, at positions counted from 0.
-pub type Column { pub readonly table: Table, packed: Records }
+pub type Column {
+  pub readonly table: Table,
+
+  // Claims speak of the strings as a plain list, which takes no memory.
+  pub readonly strings: ProofOnly<List<List<u8>>>,
+  packed: Records,
+}
+  claim @packed.items == @strings.map(text => format.encoding(@table.fragments, text))
 
 // Starts an empty column that packs with this table.
-pub fn Column.new(take table: Table) -> Column { Column { table, packed: Records() } }
+pub fn Column.new(take table: Table) -> Column {
+  claim never panics
+  claim terminates
+  claim result.strings.size == 0 and result.table.fragments == table.fragments
+
+  Column { table, strings: proof_only([]), packed: Records() }
+}
 
 // Makes a column of these strings, with a table that it learns for them. What `Table.learn`
 // promises of its samples holds for all of them. The same list always gives the same column.
 pub fn Column.of(strings: [[u8]]) -> Column {
+  claim result.strings == strings
+
   var column = Column(Table.build(learner.learn_for_column(strings)))
   for text in strings { column.add(text) }
   column.packed.shrink_to_fit()
@@ -29,20 +44,43 @@ pub fn Column.of(strings: [[u8]]) -> Column {
 }
 
 // The number of strings.
-pub fn Column.count(self) -> Size { @packed.count }
+pub fn Column.count(self) -> Size {
+  claim never panics
+  claim terminates
+  claim result == @strings.size
+
+  @packed.count
+}
 
 // The total size of the strings' shortest encodings.
-pub fn Column.packed_total(self) -> Size { @packed.total }
+pub fn Column.packed_total(self) -> Size {
+  claim never panics
+  claim terminates
+  claim result == @strings.sum(text => format.encoding(@table.fragments, text).size)
+
+  @packed.total
+}
 
 // Adds a string at the end, and returns its position. The table doesn't change.
 pub fn Column.add(edit self, text: [u8]) -> ignorable Size {
+  claim never panics
+  claim terminates
+  claim result == old @strings.size and @strings == old @strings + [text]
+  claim @table.fragments == old @table.fragments
+
   position = @packed.count
   @packed.push(@table.pack(text))
+  @strings = proof_only(@strings + [text])
   position
 }
 
 // Returns the string at a position. For a Text, call `into_text()` on the result.
 pub fn Column.read(self, position: Int) -> List<u8> fails BadPosition {
+  claim never panics
+  claim terminates
+  claim succeeds == (0 <= position < @strings.size)
+  claim if succeeds { result == @strings[position] }
+
   var text = List<u8>()
   @read_into(position, edit text)
   text
@@ -50,25 +88,61 @@ pub fn Column.read(self, position: Int) -> List<u8> fails BadPosition {
 
 // Like `read`, but appends to `out`, which is left as it was if the call fails.
 pub fn Column.read_into(self, position: Int, edit out: List<u8>) fails BadPosition {
+  claim never panics
+  claim terminates
+  claim succeeds == (0 <= position < @strings.size)
+  claim out == if succeeds { old out + @strings[position] } else { old out }
+
   if not (0 <= position < @packed.count) { fail BadPosition { position, count: @packed.count } }
+  proof format.encoding_unpacks(@table.fragments, @strings[position])
   @table.unpack_into(@packed.item(position), edit out) catch _ { never }
 }
 
 // Returns the positions of the strings that equal `text`, in rising order. It unpacks nothing.
 pub fn Column.find_equal(self, text: [u8]) -> List<Size> {
+  claim never panics
+  claim terminates
+  claim result == range_list(0, @strings.size).filter(at => @strings[at] == text)
+
   key = @table.pack(text)
-  @packed.positions_where(packed => packed == key)
+  var found = List<Size>()
+  for position, packed in @packed.iter() {
+    invariant position <= @strings.size and _rest.remaining() == @packed.items[position..]
+    invariant found == range_list(0, position).filter(at => @strings[at] == text)
+
+    proof format.encoding_unpacks(@table.fragments, text)
+    proof format.encoding_unpacks(@table.fragments, @strings[position])
+    if packed == key { found.push(position) }
+  }
+
+  found
 }
 
 // Returns the positions of the strings that begin with `prefix`, in rising order.
 pub fn Column.find_starting_with(self, prefix: [u8]) -> List<Size> {
+  claim never panics
+  claim terminates
+  claim result == range_list(0, @strings.size).filter(at => @strings[at].starts_with(prefix))
+
   // Packing the prefix wouldn't do, since what follows it can change how it's packed.
-  @packed.positions_where(packed => @table.unpacker.starts_with(packed, prefix))
+  var found = List<Size>()
+  for position, packed in @packed.iter() {
+    invariant position <= @strings.size and _rest.remaining() == @packed.items[position..]
+    invariant found == range_list(0, position).filter(at => @strings[at].starts_with(prefix))
+
+    proof format.encoding_unpacks(@table.fragments, @strings[position])
+    if @table.unpacker.starts_with(packed, prefix) { found.push(position) }
+  }
+
+  found
 }
 
 // For when the strings have drifted from the table. The column becomes the one that its strings
 // would make afresh, if that has a smaller packed total, and the result says whether it did.
 pub fn Column.relearn(edit self) -> ignorable Bool {
+  claim @strings == old @strings
+  claim if result { @packed_total() < (old self).packed_total() } else { identical(self, old self) }
+
   unpacked = @unpack_all()
   fresh = Column.of(List.filled_by(unpacked.count, position => unpacked.item(position)))
   if fresh.packed.total >= @packed.total { return false }
@@ -78,8 +152,13 @@ pub fn Column.relearn(edit self) -> ignorable Bool {
 
 // A list for each string would take several times the memory.
 fn Column.unpack_all(self) -> Records {
+  claim never panics
+  claim result.items == @strings
+
   var unpacked = Records(), text = List<u8>()
   for position in 0..@packed.count {
+    invariant unpacked.items == @strings[..position]
+
     text.clear()
     @read_into(position, edit text) catch _ { never }
     unpacked.push(text)

@@ -67,9 +67,16 @@ pub fn Unpacker.unpack_into(self, packed: [u8], edit out: List<u8>) fails BadPac
 // Whether the unpacked string begins with `prefix`. It stops at the first fragment that settles it.
 pub fn Unpacker.starts_with(self, packed: [u8], prefix: [u8]) -> Bool {
   proved require is_packed(@fragments, packed)
+  claim never panics
+  claim result == unpacked(@fragments, packed).starts_with(prefix)
 
   var codes = packed, wanted = prefix
   while not wanted.is_empty() {
+    decreases codes.size
+    invariant is_packed(@fragments, codes)
+    invariant unpacked(@fragments, packed).starts_with(prefix)
+      == unpacked(@fragments, codes).starts_with(wanted)
+
     code = codes.first() else return false
     if @padded.get(code) is some(fragment) {
       size = min(fragment.size, wanted.size)
