@@ -1,7 +1,7 @@
 // The package's promises, in terms of the calls that a user makes. Each is proved for every table.
 // This file has no "pub module" line, so users can't import it.
 
-import ./shortpack { Table }
+import ./shortpack { Column, Table }
 import ./src/format
 import ./src/learner
 import ./src/repeats
@@ -105,5 +105,21 @@ pub proof fn bytes_after_a_table_are_refused(table: Table, bytes: [u8]) {
 
   if Table.load(bytes) returns loaded {
     saved.none_starts_another(table.save(), table.fragments, bytes, loaded.fragments)
+  }
+}
+
+pub proof fn a_column_that_lacks_a_byte_never_grows(strings: [[u8]], missing: u8) {
+  require every text in strings { not text.has(missing) }
+  claim if Column.of(strings) returns column {
+    column.packed_total() <= strings.sum(text => text.size)
+  }
+
+  prove learner.uses(strings, missing) == 0
+}
+
+pub proof fn a_column_learns_a_fixed_list_whole(strings: [[u8]]) {
+  require repeats.codes_needed(strings) <= 255
+  claim if Column.of(strings) returns column {
+    column.packed_total() <= repeats.promised_size(strings)
   }
 }

@@ -35,7 +35,16 @@ pub fn Column.new(take table: Table) -> Column {
 // Makes a column of these strings, with a table that it learns for them. What `Table.learn`
 // promises of its samples holds for all of them. The same list always gives the same column.
 pub fn Column.of(strings: [[u8]]) -> Column {
+  claim never panics
+  claim terminates
   claim result.strings == strings
+  claim every byte: u8 {
+    learner.grows_by_at_most_uses_of(result.table.fragments, strings, byte)
+  }
+
+  claim if repeats.codes_needed(strings) <= 255 {
+    learner.packed_total(result.table.fragments, strings) <= repeats.promised_size(strings)
+  }
 
   var column = Column(Table.build(learner.learn_for_column(strings)))
   for text in strings { column.add(text) }
@@ -140,11 +149,19 @@ pub fn Column.find_starting_with(self, prefix: [u8]) -> List<Size> {
 // For when the strings have drifted from the table. The column becomes the one that its strings
 // would make afresh, if that has a smaller packed total, and the result says whether it did.
 pub fn Column.relearn(edit self) -> ignorable Bool {
+  claim never panics
+  claim terminates
   claim @strings == old @strings
   claim if result { @packed_total() < (old self).packed_total() } else { identical(self, old self) }
+  claim every strings: [[u8]] {
+    if strings == old @strings and Column.of(strings) returns afresh {
+      result == (afresh.packed_total() < (old self).packed_total())
+        and (not result or @table.fragments == afresh.table.fragments)
+    }
+  }
 
   unpacked = @unpack_all()
-  fresh = Column.of(List.filled_by(unpacked.count, position => unpacked.item(position)))
+  fresh = Column.of(unpacked.iter().list())
   if fresh.packed.total >= @packed.total { return false }
   self = fresh
   true

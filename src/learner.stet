@@ -52,6 +52,12 @@ pub fn learn(samples: [[u8]]) -> Fragments {
 
 // Like `learn`, and with the same promises, but the rounds only read some of the strings.
 pub fn learn_for_column(strings: [[u8]]) -> Fragments {
+  claim never panics
+  claim every byte: u8 { grows_by_at_most_uses_of(result, strings, byte) }
+  claim if repeats.codes_needed(strings) <= 255 {
+    packed_total(result, strings) <= repeats.promised_size(strings)
+  }
+
   (sampled, _) = grow(sampler.draw(strings))
   var best: Fragments = sampled + spare_bytes(sampled, strings), best_size = measure(best, strings)
 
@@ -67,6 +73,13 @@ pub fn learn_for_column(strings: [[u8]]) -> Fragments {
 
 // Returns the table that was grown, unless a fixed list's table is sure to beat it.
 fn or_fixed_list(take grown: Fragments, grown_size: Total, samples: [[u8]]) -> Fragments {
+  proved require grown_size == packed_total(grown, samples)
+  claim never panics
+  claim packed_total(result, samples) <= grown_size
+  claim if repeats.codes_needed(samples) <= 255 {
+    packed_total(result, samples) <= repeats.promised_size(samples)
+  }
+
   // The list's table isn't measured, since its index can take a third as long as all the rounds.
   if repeats.fixed_list(samples) is some(list) and list.max_packed_size < grown_size {
     whole: Fragments = list.fragments + spare_bytes(list.fragments, samples)

@@ -12,6 +12,8 @@ const part_size = 512
 // since the first few or every nth would be unlike the rest of a sorted or alternating list. The
 // seed is fixed, so the same strings give the same samples.
 pub fn draw(strings: [[u8]]) -> List<[u8]> {
+  claim never panics
+
   total = total_size(strings)
   var rng = random.new(0), samples = List<[u8]>()
   for text in strings {
@@ -25,7 +27,15 @@ pub fn draw(strings: [[u8]]) -> List<[u8]> {
 
 // Strings can share their memory, so an Int might not hold this.
 pub fn total_size(strings: [[u8]]) -> i128 {
+  claim never panics
+  claim result == strings.sum(text => text.size)
+
   var total: i128 = 0
-  for text in strings { total += text.size }
+  for at, text in strings {
+    invariant total == strings[..at].sum(each => each.size) and 0 <= total <= at * (1 << 48)
+
+    total += text.size
+  }
+
   total
 }
