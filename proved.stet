@@ -123,3 +123,39 @@ pub proof fn a_column_learns_a_fixed_list_whole(strings: [[u8]]) {
     column.packed_total() <= repeats.promised_size(strings)
   }
 }
+
+pub proof fn saving_a_column_changes_nothing(column: Column) {
+  claim Column.load(column.save()).strings == column.strings
+  claim Column.load(column.save()).table.fragments == column.table.fragments
+
+  prove shortpack.is_saved_column(column.save(), column.table.fragments, column.strings)
+  prove column.strings.size == column.count()
+}
+
+pub proof fn a_column_with_a_changed_byte_is_refused(
+  column: Column,
+  bytes: [u8],
+  at: Size,
+  byte: u8,
+) {
+  require at < column.save().size, byte != column.save()[at]
+  require bytes == column.save().with_item_at(at, byte)
+  claim Column.load(bytes) fails _
+
+  saved.change_is_noticed(column.save(), at, byte)
+}
+
+pub proof fn a_column_cut_short_is_refused(column: Column, size: Size) {
+  require size < column.save().size
+  claim Column.load(column.save()[..size]) fails _
+}
+
+pub proof fn bytes_after_a_column_are_refused(column: Column, bytes: [u8]) {
+  require bytes.starts_with(column.save()), bytes.size > column.save().size
+  claim Column.load(bytes) fails _
+}
+
+pub proof fn tables_and_columns_are_never_confused(table: Table, column: Column) {
+  claim Column.load(table.save()) fails _
+  claim Table.load(column.save()) fails _
+}

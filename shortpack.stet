@@ -2,7 +2,7 @@
 
 pub module
 
-part src/column
+part src/column, src/proofs/column
 
 import ./src/format { max_fragment_size, max_fragments }
 import ./src/learner

@@ -23,6 +23,9 @@ pub type Column {
 }
   claim @packed.items == @strings.map(text => format.encoding(@table.fragments, text))
 
+  // Each string was once a real list, though this one has no limit.
+  claim every text in @strings { text.size <= 1 << 48 }
+
 // Starts an empty column that packs with this table.
 pub fn Column.new(take table: Table) -> Column {
   claim never panics
@@ -185,24 +188,96 @@ fn Column.unpack_all(self) -> Records {
 }
 
 // Returns the column, with its table, as bytes that `load` reads.
-pub fn Column.save(self) -> List<u8> { saved_column.write(@table.fragments, @packed.bytes) }
+pub fn Column.save(self) -> List<u8> {
+  claim never panics
+  claim terminates
+  claim is_saved_column(result, @table.fragments, @strings)
+  claim result.size
+    <= @table.save().size + @packed_total() + 32 + @strings.sum(text => {
+      if format.encoding(@table.fragments, text).size < 128 { 1 } else { 8 }
+    })
+
+  proof records.headers_are_small(@packed.items)
+  saved_column.write(@table.fragments, @packed.bytes)
+}
 
 // Reads a column that was saved, which then behaves just as the original does.
 pub fn Column.load(bytes: [u8]) -> Column fails BadColumn {
+  claim never panics
+  claim terminates
+  claim if succeeds {
+    is_saved_column(bytes, result.table.fragments, result.strings)
+  }
+
+  claim every fragments: Fragments, strings: List<List<u8>> {
+    if is_saved_column(bytes, fragments, strings) {
+      succeeds and result.table.fragments == fragments and result.strings == strings
+    }
+  }
+
   (fragments, body) = saved_column.read(bytes)
 
   // Forged bytes could spell a string in a way that `pack` doesn't, and `find_equal` would miss it.
   // So each string is packed again, and has to come out the same.
-  var column = Column(Table.build(fragments)), rest = body, text = List<u8>()
+  var column = Column.repack(Table.build(fragments), body) else fail :damaged
+  if column.packed.bytes != body { fail :damaged }
+  column.packed.shrink_to_fit()
+  column
+}
+
+// A column of the strings that some records unpack to, or none if they don't.
+fn Column.repack(take table: Table, body: [u8]) -> Column? {
+  spec fragments = (old table).fragments
+
+  claim never panics
+  claim if result is some(column) { column.table.fragments == fragments }
+  claim every strings: List<List<u8>> {
+    if body == records_of(fragments, strings) {
+      result is some(column) and column.strings == strings
+    }
+  }
+
+  var column = Column(table), rest = body, text = List<u8>()
   while not rest.is_empty() {
-    (packed, after) = records.cut(rest) else fail :damaged
+    decreases rest.size
+    invariant column.table.fragments == fragments
+    invariant every strings: List<List<u8>> {
+      if body == records_of(fragments, strings) {
+        column.strings.size <= strings.size
+          and column.strings == strings[..column.strings.size]
+          and rest == records_of(fragments, strings[column.strings.size..])
+      }
+    }
+
+    spec done = column.strings.size
+    prove every strings: List<List<u8>> {
+      if body == records_of(fragments, strings) {
+        done < strings.size
+          and records.cut(rest) is some((first, others))
+          and format.is_packed(fragments, first)
+          and format.unpacked(fragments, first) == strings[done]
+          and others == records_of(fragments, strings[done + 1..])
+      }
+    } by {
+      first_string(fragments, strings[done..], rest)
+    }
+
+    (packed, after) = try records.cut(rest)
     text.clear()
-    column.table.unpack_into(packed, edit text) catch _ { fail :damaged }
+    column.table.unpack_into(packed, edit text) catch _ { return none }
     column.add(text)
     rest = after
   }
 
-  if column.packed.bytes != body { fail :damaged }
-  column.packed.shrink_to_fit()
   column
+}
+
+// The rest of this file is only for the claims.
+
+pub spec fn is_saved_column(bytes: [u8], fragments: Fragments, strings: [List<u8>]) -> Bool {
+  saved_column.is_saved(bytes, fragments, records_of(fragments, strings))
+}
+
+spec fn records_of(fragments: Fragments, strings: [List<u8>]) -> [u8] {
+  records.listed(strings.map(text => format.encoding(fragments, text)))
 }

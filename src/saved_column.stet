@@ -36,6 +36,8 @@ BadColumn is Shown {
 }
 
 pub fn write(fragments: Fragments, records: [u8]) -> List<u8> {
+  claim is_saved(result, fragments, records)
+
   var listing = List<u8>()
   saved.put_fragments(fragments, edit listing)
   size = header_size + listing.size + records.size + checksum_size
@@ -54,6 +56,13 @@ pub fn write(fragments: Fragments, records: [u8]) -> List<u8> {
 
 // Returns the fragments, and the records, which the caller still has to check.
 pub fn read(bytes: [u8]) -> (Fragments, [u8]) fails BadColumn {
+  claim if succeeds { is_saved(bytes, result.0, result.1) }
+  claim every fragments: Fragments, records: [u8] {
+    if is_saved(bytes, fragments, records) {
+      succeeds and result.0 == fragments and result.1 == records
+    }
+  }
+
   if not bytes.starts_with(magic) { fail :not_a_column }
   if bytes.size < header_size + checksum_size { fail :damaged }
   if bytes[3] != version { fail :unknown_version(bytes[3]) }
@@ -66,4 +75,25 @@ pub fn read(bytes: [u8]) -> (Fragments, [u8]) fails BadColumn {
   if records_start > end { fail :damaged }
   fragments = saved.read_fragments(bytes[header_size..records_start], bytes[12]) else fail :damaged
   (fragments, bytes[records_start..end])
+}
+
+// The rest of this file defines the saved form for the claims.
+
+pub spec fn is_saved(bytes: [u8], fragments: Fragments, records: [u8]) -> Bool {
+  listing = saved.listed(fragments)
+  bytes.size == header_size + listing.size + records.size + checksum_size
+    and is_whole(bytes)
+    and bytes[12] == fragments.size
+    and little_endian(bytes[13..header_size]) == listing.size
+    and bytes[header_size..header_size + listing.size] == listing
+    and bytes[header_size + listing.size..bytes.size - checksum_size] == records
+}
+
+// Whether the bytes say that they're a column, and have their own size and checksum.
+pub spec fn is_whole(bytes: [u8]) -> Bool {
+  bytes.size >= header_size + checksum_size
+    and bytes.starts_with(magic)
+    and bytes[3] == version
+    and little_endian(bytes[4..12]) == bytes.size
+    and saved.has_checksum(bytes)
 }

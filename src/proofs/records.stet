@@ -24,3 +24,19 @@ proof fn first_record(items: [List<u8>]) {
     listed(items) == header(items[0].size) + items[0] + listed(items[1..])
   }
 }
+
+pub proof fn cut_finds_the_first(items: [List<u8>], bytes: [u8]) {
+  require items.size > 0, bytes == listed(items), bytes.size <= 1 << 48
+  claim cut(bytes) is some((item, rest)) and item == items[0] and rest == listed(items[1..])
+
+  first_record(items)
+}
+
+pub proof fn headers_are_small(items: [List<u8>]) {
+  decreases items.size
+  claim listed(items).size
+    <= items.sum(item => item.size) + items.sum(item => if item.size < 128 { 1 } else { 8 })
+
+  first_record(items)
+  if items.size > 0 { headers_are_small(items[1..]) }
+}

@@ -1,0 +1,19 @@
+// Why loading a saved column finds its strings again.
+
+part of shortpack
+
+proof fn first_string(fragments: Fragments, strings: [List<u8>], bytes: [u8]) {
+  require bytes == records_of(fragments, strings), 0 < bytes.size <= 1 << 48
+  claim strings.size > 0
+  claim records.cut(bytes) is some((first, rest))
+    and format.is_packed(fragments, first)
+    and format.unpacked(fragments, first) == strings[0]
+    and rest == records_of(fragments, strings[1..])
+
+  items = strings.map(text => format.encoding(fragments, text))
+  prove strings.size > 0
+  records.cut_finds_the_first(items, bytes)
+  prove items[0] == format.encoding(fragments, strings[0])
+  prove items[1..] == strings[1..].map(text => format.encoding(fragments, text))
+  format.encoding_unpacks(fragments, strings[0])
+}
