@@ -127,9 +127,6 @@ pub proof fn a_column_learns_a_fixed_list_whole(strings: [[u8]]) {
 pub proof fn saving_a_column_changes_nothing(column: Column) {
   claim Column.load(column.save()).strings == column.strings
   claim Column.load(column.save()).table.fragments == column.table.fragments
-
-  prove shortpack.is_saved_column(column.save(), column.table.fragments, column.strings)
-  prove column.strings.size == column.count()
 }
 
 pub proof fn a_column_with_a_changed_byte_is_refused(

@@ -240,7 +240,6 @@ fn Column.repack(take table: Table, body: [u8]) -> Column? {
   var column = Column(table), rest = body, text = List<u8>()
   while not rest.is_empty() {
     decreases rest.size
-    invariant column.table.fragments == fragments
     invariant every strings: List<List<u8>> {
       if body == records_of(fragments, strings) {
         column.strings.size <= strings.size

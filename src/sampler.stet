@@ -31,11 +31,6 @@ pub fn total_size(strings: [[u8]]) -> i128 {
   claim result == strings.sum(text => text.size)
 
   var total: i128 = 0
-  for at, text in strings {
-    invariant total == strings[..at].sum(each => each.size) and 0 <= total <= at * (1 << 48)
-
-    total += text.size
-  }
-
+  for text in strings { total += text.size }
   total
 }

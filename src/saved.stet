@@ -45,9 +45,7 @@ pub fn put_fragments(fragments: Fragments, edit out: List<u8>) {
   claim out == old out + listed(fragments)
   claim out.size <= old out.size + fragments.size * (1 + max_fragment_size)
 
-  for code, fragment in fragments {
-    invariant out == old out + listed(fragments[..code])
-
+  for fragment in fragments {
     out.push(u8(fragment.size))
     out.extend(fragment)
   }

@@ -73,7 +73,6 @@ pub fn Unpacker.starts_with(self, packed: [u8], prefix: [u8]) -> Bool {
   var codes = packed, wanted = prefix
   while not wanted.is_empty() {
     decreases codes.size
-    invariant is_packed(@fragments, codes)
     invariant unpacked(@fragments, packed).starts_with(prefix)
       == unpacked(@fragments, codes).starts_with(wanted)
 

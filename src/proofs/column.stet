@@ -11,9 +11,6 @@ proof fn first_string(fragments: Fragments, strings: [List<u8>], bytes: [u8]) {
     and rest == records_of(fragments, strings[1..])
 
   items = strings.map(text => format.encoding(fragments, text))
-  prove strings.size > 0
   records.cut_finds_the_first(items, bytes)
-  prove items[0] == format.encoding(fragments, strings[0])
-  prove items[1..] == strings[1..].map(text => format.encoding(fragments, text))
   format.encoding_unpacks(fragments, strings[0])
 }

@@ -37,6 +37,5 @@ pub proof fn headers_are_small(items: [List<u8>]) {
   claim listed(items).size
     <= items.sum(item => item.size) + items.sum(item => if item.size < 128 { 1 } else { 8 })
 
-  first_record(items)
   if items.size > 0 { headers_are_small(items[1..]) }
 }
