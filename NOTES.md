@@ -32,3 +32,7 @@ None.
 - `Table.of` and `Table.load` accept a fragment that's there twice. Both of its codes unpack, and `pack` uses the lower.
 - `unpack` also reads longer spellings than `pack` writes, such as one that's all escapes.
 - The empty string packs to no bytes.
+- A negative position fails as one past the end does.
+- A search for equals first packs the string that it's given. So on a column that's hardly larger than that string, reading every string can be faster.
+- `Column.load` refuses a string that's spelled in a way that `pack` wouldn't write, though `unpack` reads it.
+- A column's strings can get a different table in a different order, since their positions decide which are sampled.

@@ -1,5 +1,5 @@
 # shortpack
-A Stet package that compresses names, addresses, identifiers and other strings that are too short for an ordinary compressor. It learns a table of up to 255 common fragments from samples, and then packs each string on its own, so that any one can be read back or compared alone.
+A Stet package that compresses names, addresses, identifiers and other strings that are too short for an ordinary compressor. It learns a table of up to 255 common fragments from samples, and then packs each string on its own, so that any one can be read back or compared alone. A [column](#columns) keeps a whole list of them packed, and searches and saves it.
 
 Add it to your project with `stet add PATH/TO/THIS/FOLDER local/shortpack`, and then:
 
@@ -34,6 +34,45 @@ demo/main.stet is a longer example, which searches a packed list.
 
 To test packed strings for equality, use `==`, or make them the keys of a Map. That works for what `pack` returned under one table. It doesn't keep their order, and other bytes can unpack to the same string, so unpack and repack bytes from someone you don't trust before you compare them.
 
+## Columns
+A column holds strings of any bytes and length under one table, at positions counted from 0. It picks its own samples, keeps the sizes and has a saved form.
+
+```stet
+import local/shortpack { Column }
+
+fn main() {
+  orders = List.filled_by(100_000, number => "ORD-2026-{number.zero_pad(7)}")
+  var column = Column.of(orders.map(order => order.bytes))
+  Console.print("{column.count()} strings in {column.packed_total()} bytes")  // 100000 strings in 286994 bytes
+
+  position = column.add("ann@example.com")  // 100000
+  Console.print(column.read(position).utf8_lossy())  // ann@example.com
+  Console.print("{column.find_equal("ORD-2026-0000042")}")  // [42]
+  Console.print("{column.find_starting_with("ORD-2026-00123").size}")  // 100
+
+  // Adding never changes the table, so relearn once many new strings are unlike the old.
+  column.relearn()
+
+  // The saved bytes include the table.
+  loaded = Column.load(column.save())
+  Console.print(loaded.read(42).utf8_lossy())  // ORD-2026-0000042
+}
+```
+
+| Call | What it does |
+|-|-|
+| `Column.of(strings)` | Makes a column, and learns a table for it. The same list always gives the same column. |
+| `Column.new(table)` | Starts an empty column with your table. |
+| `column.count()`, `column.table`, `column.packed_total()` | The number of strings, the table, and the total size of the strings' shortest encodings. |
+| `column.read(position)` | Returns a string's bytes, or fails with `BadPosition`. |
+| `column.read_into(position, edit out)` | Does the same, but appends to a list that you can reuse. |
+| `column.add(text)` | Adds a string at the end, and returns its position. |
+| `column.find_equal(text)`, `column.find_starting_with(prefix)` | Return the positions of the strings that match, in rising order. |
+| `column.relearn()` | Becomes the column that its strings would make afresh, if that has a smaller packed total, and returns whether it did. While it runs, it holds the strings unpacked. |
+| `column.save()`, `Column.load(bytes)` | Write a column with its table, and read it back or fail with `BadColumn`. |
+
+Call a string *short* if it packs to under 128 bytes. A saved column takes at most its saved table, its packed total, 1 byte for each short string, 8 for each other, and 32 more. In memory, apart from its table, a large column of short strings takes its packed total and about 1.5 bytes a string, when it was just made, loaded or changed by relearning. Adding may leave spare room.
+
 ## Fixed lists of values
 Countries, towns and product codes are learned whole. If your samples are up to 255 different strings of 1 to 16 bytes, each given at least twice, each packs to exactly one byte.
 
@@ -42,12 +81,12 @@ A few strays don't spoil the total. Call a sample *repeated* if it has 1 to 16 b
 If it comes to more than 255, that isn't promised, and the change can be sudden: 255 random words of 16 letters pack to 1 byte each, and 256 to about 11. A long list also leaves little room for single bytes, so strings that aren't on it can double.
 
 ## The format
-A byte from 0 to 254 stands for the table's fragment at that position, which has 1 to 16 bytes. The byte 255 is an escape, and the next byte stands for itself. Of two encodings that are as short, `pack` takes the one with the longer fragment where they first differ, and then the one with the lower code. src/saved.stet describes a saved table.
+A byte from 0 to 254 stands for the table's fragment at that position, which has 1 to 16 bytes. The byte 255 is an escape, and the next byte stands for itself. Of two encodings that are as short, `pack` takes the one with the longer fragment where they first differ, and then the one with the lower code. src/saved.stet describes a saved table, and src/saved_column.stet a saved column.
 
 A packed string has no length, checksum or mark of its table. So keep its size yourself, and know that the wrong table or a damaged byte can unpack to another string without failing.
 
 ## What's proved
-These hold for every table and string, as long as memory lasts, and are about the code that runs. proved.stet and shortpack.stet state them.
+These hold for every table and string, as long as memory lasts, and are about the code that runs. proved.stet, shortpack.stet and src/column.stet state them.
 - Any string unpacks to exactly what was packed.
 - No shorter bytes unpack to that string under the same table, and ties are settled as above.
 - A string grows by at most one byte for each of its bytes that isn't a fragment by itself, so none more than doubles.
@@ -57,7 +96,16 @@ These hold for every table and string, as long as memory lasts, and are about th
 - `unpack` refuses just the bytes that have an unknown code or an unfinished escape, and `unpack_into` then leaves its list as it was.
 - A learned table doesn't make its own samples larger in total, unless they use all 256 byte values, which UTF-8 text never does. Then they grow by at most one byte for each use of the rarest value. This holds because `learn` measures the tables that it grows, and falls back on one of single bytes.
 - Up to 255 different samples of 1 to 16 bytes, each given at least twice, pack to exactly one byte each, with or without empty samples. With strays, the total keeps to the bound in "Fixed lists of values", within the limit that's given there.
-- Every call in the table above, including `learn`, ends without a panic on any input.
+- Every call in the two tables above, including `learn`, ends without a panic on any input.
+
+For columns:
+- Each position gives back exactly the string that was put there, whatever has since been added, relearned, saved or loaded. Any other position fails, and appends nothing. The count and the packed total are right, and adding leaves the table alone.
+- Each search returns the position of every string that matches, and no other, in rising order.
+- Relearning never makes the packed total larger. It takes the table that the strings would get afresh if that makes it smaller, and otherwise changes nothing.
+- `Column.of` keeps the two promises above about a learned table's total, with all of its strings counted as the samples.
+- A column that's saved and loaded has the same strings and fragments, and its saved size keeps to the bound in "Columns".
+- A saved column is refused if any one byte is changed, if it's cut short, or if it has bytes after it. A saved table is refused as a column, and the reverse.
+- Any bytes that load, even forged ones, give a column that reads and searches correctly. That's checked on every load, which packs each string again. Forged bytes can still hold other strings than you saved.
 
 ## What's only tested
 Apart from fixed lists, no proof says that learning makes anything smaller. It's a heuristic, so it may not find the best table, and it can't help strings that have nothing in common. Random 16-byte identifiers typically grow by about half with a table learned from 10 others, by 3 or 4% with 100, and by about 0.4% with 2,000.
@@ -65,6 +113,9 @@ Apart from fixed lists, no proof says that learning makes anything smaller. It's
 - That learning keeps its best round, and what it reckons each fragment saves.
 - That the samples' order doesn't matter, that fragments are pieces of the samples, that a pair seen once isn't joined, and that spare room goes to the samples' single bytes.
 - That what `pack` returns holds little more memory than its bytes. No claim sees a list's spare room.
+- That a column of those kinds packs to at most a tenth more than with 2,000 random samples, whether it's sorted, shuffled or two kinds in alternation. It was within about 3% in what was tried.
+- That the same list gives the same column.
+- A column's memory and speed, and that a search doesn't hold it unpacked.
 - Which failure a call reports, and its message.
 
 `stet prove --thorough` checks the proofs, and `stet test --thorough --scripts` runs all of the tests.
@@ -80,3 +131,5 @@ Apart from fixed lists, no proof says that learning makes anything smaller. It's
 | 100,000 file paths | 77 | 3.5 | 1.2 | 90 MB/s | 1,450 MB/s |
 
 Learning took 40 to 100 ms, and it reads every sample up to 38 times. While it runs, it also keeps a count for each different sample of up to 16 bytes. In memory, a table has an index of a few hundred KB, and at most about 3 MB, so load it once and keep it.
+
+test/large_column.stet times a column of a million 50-byte URLs. Making it takes about 1.2 s, or 2.2 s with random bytes, and relearning about the same. Loading takes 0.4 s, reading every string 30 ms, and either search under 10 ms. The rounds of learning read only about 256 KB of a column, picked from all over it.
