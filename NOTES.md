@@ -20,7 +20,9 @@ None.
 14. The same list always makes the same column. Rules 6 and 10 hold for it with all of its strings counted as the samples. In any order, the kinds of rule 8 pack to at most about a tenth more than with 2,000 random samples.
 15. Bytes that were forged to match a column's checksum are either refused, or give a column that reads and searches correctly throughout. No number in them can exhaust my memory.
 16. Call a string *short* if it packs to under 128 bytes. My saved column takes at most its saved table, its packed total, 1 byte for each short string, 8 for each other, and 32 more. In memory, apart from its table, a large column of short strings that was just made, loaded or changed by relearning takes at most its packed total plus 2 bytes a string.
-17. Reading a position takes no longer as my column grows, and nor does adding a string, on average. A search never holds the whole column unpacked, and one for equals is faster than reading every string. Making a column of a million 50-byte strings takes a few seconds at most.
+17. Reading a position takes no longer as my column grows, and nor does adding a string, on average, whether it's packed or not. A search never holds the whole column unpacked. One for equals is faster than reading every string, unless the column is hardly larger than the string that's sought. Making a column of a million 50-byte strings takes a few seconds at most.
+18. The packed bytes that I read from a position unpack, under the column's present table, to the string at that position. They're what that table packs the string to, however it was added.
+19. When I add packed bytes, the new position reads as the table unpacks them, and the table doesn't change. If they don't unpack, I get the failure that unpacking gives, and nothing changes. Rules 11, 12 and 16 hold even for a spelling that `pack` wouldn't write.
 
 ## Other rules
 - Learning needn't find the best table. Rules 6, 8, 10 and 14 are all that it promises about size.
@@ -33,6 +35,5 @@ None.
 - `unpack` also reads longer spellings than `pack` writes, such as one that's all escapes.
 - The empty string packs to no bytes.
 - A negative position fails as one past the end does.
-- A search for equals first packs the string that it's given. So on a column that's hardly larger than that string, reading every string can be faster.
 - `Column.load` refuses a string that's spelled in a way that `pack` wouldn't write, though `unpack` reads it.
 - A column's strings can get a different table in a different order, since their positions decide which are sampled.
