@@ -105,9 +105,43 @@ pub fn Column.read_into(self, position: Int, edit out: List<u8>) fails BadPositi
   claim succeeds == (0 <= position < @strings.size)
   claim out == if succeeds { old out + @strings[position] } else { old out }
 
-  if not (0 <= position < @packed.count) { fail BadPosition { position, count: @packed.count } }
+  packed = @packed_at(position)
   proof format.encoding_unpacks(@table.fragments, @strings[position])
-  @table.unpack_into(@packed.item(position), edit out) catch _ { never }
+  @table.unpack_into(packed, edit out) catch _ { never }
+}
+
+// Returns what the column's table packs the string at a position to. Relearning can change the
+// table, and so these bytes.
+pub fn Column.read_packed(self, position: Int) -> List<u8> fails BadPosition {
+  claim never panics
+  claim terminates
+  claim succeeds == (0 <= position < @strings.size)
+  claim if succeeds {
+    result == format.encoding(@table.fragments, @strings[position])
+  }
+
+  copy @packed_at(position)
+}
+
+// Like `read_packed`, but appends to `out`, which is left as it was if the call fails. Nothing
+// marks where a packed string ends, so keep its size.
+pub fn Column.read_packed_into(self, position: Int, edit out: List<u8>) fails BadPosition {
+  claim never panics
+  claim terminates
+  claim succeeds == (0 <= position < @strings.size)
+  claim out
+    == if succeeds {
+      old out + format.encoding(@table.fragments, @strings[position])
+    } else {
+      old out
+    }
+
+  out.extend(@packed_at(position))
+}
+
+inline fn Column.packed_at(self, position: Int) -> [u8] fails BadPosition {
+  if not (0 <= position < @packed.count) { fail BadPosition { position, count: @packed.count } }
+  @packed.item(position)
 }
 
 // Returns the positions of the strings that equal `text`, in rising order. It unpacks nothing.

@@ -12,8 +12,13 @@ pub fn small_column() -> Column {
 pub fn expect_holds(column: Column, strings: [[u8]]) {
   expect column.count() == strings.size
   expect column.packed_total() == strings.sum(text => column.table.pack(text).size)
-  for at, text in strings { expect column.read(at) == text }
+  for at, text in strings {
+    expect column.read(at) == text
+    expect column.read_packed(at) == column.table.pack(text)
+  }
+
   expect column.read(strings.size) fails BadPosition { .. }
+  expect column.read_packed(strings.size) fails BadPosition { .. }
 }
 
 pub fn expect_searches_match(column: Column, strings: [[u8]], key: [u8]) {
