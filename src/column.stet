@@ -86,6 +86,26 @@ pub fn Column.add(edit self, text: [u8]) -> ignorable Size {
   position
 }
 
+// Adds the string that the column's table unpacks these bytes to, and returns its position. Nothing
+// changes if the call fails. Bytes have no mark of their table, so be sure that it's this one.
+pub fn Column.add_packed(edit self, packed: [u8]) -> ignorable Size fails BadPacked {
+  claim never panics
+  claim terminates
+  claim succeeds == format.is_packed(old @table.fragments, packed)
+  claim if succeeds {
+    result == old @strings.size
+      and @strings == old @strings + [format.unpacked(@table.fragments, packed)]
+  } else {
+    identical(self, old self)
+  }
+
+  claim @table.fragments == old @table.fragments
+
+  // The bytes may spell the string in a way that `pack` doesn't, which `find_equal` would miss and
+  // `load` would refuse. So it's packed again.
+  @add(@table.unpack(packed))
+}
+
 // Returns the string at a position. For a Text, call `into_text()` on the result.
 pub fn Column.read(self, position: Int) -> List<u8> fails BadPosition {
   claim never panics

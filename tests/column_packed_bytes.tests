@@ -1,6 +1,8 @@
 // Passing strings into and out of a column while they're packed.
-import shortpack { BadPosition }
-import ./column_helpers { address, column_of, order_number, small_column }
+import shortpack { BadPosition, Column, Table }
+import ./column_helpers {
+  address, column_of, expect_holds, expect_searches_match, order_number, small_column,
+}
 
 test "a position's packed bytes have no size or mark around them" {
   column = small_column()
@@ -33,4 +35,82 @@ test "packed bytes follow the table when it's relearned" {
   after = column.read_packed(1042)
   expect after.size < before.size
   expect after == column.table.pack("user42@example.com")
+}
+
+test "strings that were added packed are read, counted and found" {
+  var column = small_column()
+  expect column.add_packed([2, 3]) == 6
+  expect column.add_packed([]) == 7
+  expect column.read(6) == "cda".bytes and column.read(7).is_empty()
+  expect column.count() == 8 and column.packed_total() == 11
+  expect column.find_equal("cda") == [6]
+  expect column.find_equal("") == [3, 7]
+  expect column.find_starting_with("c") == [6]
+}
+
+test "bytes that don't unpack are refused as unpack refuses them, and change nothing" {
+  var column = small_column()
+  saved = column.save()
+  expect column.add_packed([0, 4]) fails :unknown_code(1)
+  expect column.add_packed([0, 255]) fails :unfinished_escape(1)
+  expect column.save() == saved
+  expect column.add("ab") == 6
+}
+
+test "a table of no fragments takes only escapes" {
+  var column = Column.new(Table.of([]))
+  expect column.add_packed([255, 255]) == 0
+  expect column.read(0) == [255] and Column.load(column.save()).read(0) == [255]
+  expect column.packed_total() == 2
+  expect column.add_packed([0]) fails :unknown_code(0)
+}
+
+test "a column, or a search's results, can be copied packed" {
+  set_time_limit(120s)
+  column = column_of(List.filled_by(100_000, at => order_number(at)))
+  var whole = Column.new(column.table)
+  for at in 0..column.count() { whole.add_packed(column.read_packed(at)) }
+  expect whole.save() == column.save()
+
+  var found = Column.new(column.table)
+  for at in column.find_starting_with("ORD-2026-00123") { found.add_packed(column.read_packed(at)) }
+  expect found.count() == 100 and found.read(0) == "ORD-2026-0012300".bytes
+}
+
+// These are longer, or as short but with the tie settled otherwise, or use a fragment's second
+// code.
+test "a spelling that pack wouldn't write is kept as pack would write it" {
+  spellings: List<List<u8>> = [[255, 'a', 255, 'b', 255, 'c'], [2, 255, 'b', 3], [2, 1], [4, 3]]
+  var column = Column.new(Table.of(["ab", "bc", "a", "c", "ab"]))
+  column.add("abc")
+  expect column.add_packed(spellings[each(0..spellings.size)]) == 1
+  expect column.read_packed(1) == [0, 3] and column.packed_total() == 4
+  expect column.find_equal("abc") == [0, 1]
+  expect_holds(Column.load(column.save()), ["abc", "abc"])
+}
+
+// The bytes are each of the table's codes, the first that it lacks, and the escape.
+test "every short run of bytes is added as it unpacks, or refused as unpack refuses it" {
+  var runs: List<List<u8>> = [[]]
+  for at in 0..259 {
+    for byte in [u8(0), 1, 2, 3, 4, 255] { runs.push(runs[at] + [byte]) }
+  }
+
+  table = Table.of([[0, 1], [0], [1], [0]])
+  var column = Column.new(table), model = List<List<u8>>()
+  for packed in runs {
+    text = table.unpack(packed) catch expected {
+      expect column.add_packed(packed) fails found and found == expected
+      continue
+    }
+
+    expect column.add_packed(packed) == model.size
+    model.push(text)
+  }
+
+  strings = model.map(text => text[..])
+  loaded = Column.load(column.save())
+  expect_holds(column, strings)
+  expect_holds(loaded, strings)
+  for key in runs[..43] { expect_searches_match(column, strings, key) }
 }

@@ -29,7 +29,15 @@ test "a table that's better than a learned one, or just as good, is kept" {
 
 // With so few words, random steps often add one twice, or search for one that's there.
 type Word = empty | a | ab | abab | other | long
-type Step = add(Word) | add_bytes(List<u8>) | relearn | reload
+
+type Step =
+  | add(Word)
+  | add_bytes(List<u8>)
+  | add_escaped(Word)
+  | add_packed(List<u8>)
+  | relearn
+  | reload
+
 type Steps = List<Step> where it.size <= 40
 
 fn bytes_of(word: Word) -> List<u8> {
@@ -40,6 +48,16 @@ fn bytes_of(word: Word) -> List<u8> {
   }
 }
 
+fn add_packed_to_both(edit column: Column, edit model: List<List<u8>>, packed: [u8]) {
+  text = column.table.unpack(packed) catch expected {
+    expect column.add_packed(packed) fails found and found == expected
+    return
+  }
+
+  expect column.add_packed(packed) == model.size
+  model.push(text)
+}
+
 test "a column agrees with a plain list, whatever is done to it" (steps: Steps) {
   set_time_limit(120s)
   var column = Column.new(Table.of(["ab", "b"])), model = List<List<u8>>()
@@ -47,6 +65,11 @@ test "a column agrees with a plain list, whatever is done to it" (steps: Steps) 
     match step {
       :add(word) => model.push(bytes_of(word))
       :add_bytes(text) => model.push(text)
+      :add_escaped(word) => {
+        expect column.add_packed(bytes_of(word).flat_map(byte => [u8(255), byte])) == model.size
+        model.push(bytes_of(word))
+      }
+      :add_packed(packed) => add_packed_to_both(edit column, edit model, packed)
       :reload => column = Column.load(column.save())
       :relearn => {
         before = column.packed_total()
