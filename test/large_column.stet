@@ -48,7 +48,19 @@ fn main() {
   _ = timed("find prefix", 5, () => { found = column.find_starting_with(prefix) })
   check(found == positions.filter(at => urls[at].starts_with(prefix)), "the wrong URLs began so")
 
-  // These wouldn't end if adding took longer as the column grew.
+  // These wouldn't end if reading or adding took longer as the column grew.
+  var all_packed = List<u8>(), copied = Column.new(column.table)
+  _ = timed("read all packed", 1, () => {
+    for at in 0..count { column.read_packed_into(at, edit all_packed) }
+  })
+
+  check(all_packed.size == column.packed_total(), "the packed bytes didn't come to the total")
+  _ = timed("copy all packed", 1, () => {
+    for at in 0..count { copied.add_packed(column.read_packed(at)) }
+  })
+
+  check(copied.save() == column.save(), "the copy differs")
+
   orders = List.filled_by(count, at => "ORD-2026-{at.zero_pad(7)}")
   _ = timed("add as many orders", 1, () => {
     for order in orders { column.add(order) }
