@@ -124,6 +124,23 @@ pub proof fn a_column_learns_a_fixed_list_whole(strings: [[u8]]) {
   }
 }
 
+pub proof fn packed_bytes_unpack_to_the_string(column: Column, position: Size) {
+  require position < column.count()
+  claim column.table.unpack(column.read_packed(position)) == column.read(position)
+  claim column.read_packed(position) == column.table.pack(column.read(position))
+
+  format.encoding_unpacks(column.table.fragments, column.strings[position])
+}
+
+// This isn't a lemma, since a claim can't make a call that edits.
+pub fn added_bytes_read_as_they_unpack(edit column: Column, packed: [u8]) -> Bool {
+  claim succeeds == ((old column).table.unpack(packed) returns _)
+  claim if succeeds { result } else { identical(column, old column) }
+
+  position = column.add_packed(packed)
+  column.read(position) == column.table.unpack(packed)
+}
+
 pub proof fn saving_a_column_changes_nothing(column: Column) {
   claim Column.load(column.save()).strings == column.strings
   claim Column.load(column.save()).table.fragments == column.table.fragments
