@@ -67,11 +67,26 @@ fn main() {
 | `column.read(position)` | Returns a string's bytes, or fails with `BadPosition`. |
 | `column.read_into(position, edit out)` | Does the same, but appends to a list that you can reuse. |
 | `column.add(text)` | Adds a string at the end, and returns its position. |
+| `column.read_packed(position)`, `column.read_packed_into(position, edit out)` | Return or append what the column's table packs that string to, with no size or mark, or fail with `BadPosition`. |
+| `column.add_packed(packed)` | Adds the string that the column's table unpacks these bytes to, and returns its position, or fails with `BadPacked` and changes nothing. |
 | `column.find_equal(text)`, `column.find_starting_with(prefix)` | Return the positions of the strings that match, in rising order. |
 | `column.relearn()` | Becomes the column that its strings would make afresh, if that has a smaller packed total, and returns whether it did. While it runs, it holds the strings unpacked. |
 | `column.save()`, `Column.load(bytes)` | Write a column with its table, and read it back or fail with `BadColumn`. |
 
 Call a string *short* if it packs to under 128 bytes. A saved column takes at most its saved table, its packed total, 1 byte for each short string, 8 for each other, and 32 more. In memory, apart from its table, a large column of short strings takes its packed total and about 1.5 bytes a string, when it was just made, loaded or changed by relearning. Adding may leave spare room.
+
+Strings can go in and out packed, as when you copy a search's results:
+
+```stet
+var found = Column.new(column.table)
+for position in column.find_starting_with("ORD-2026-00123") {
+  found.add_packed(column.read_packed(position))
+}
+```
+
+**Packed bytes carry no mark of their table, so it's up to you to use the right one.** Under another table they can stand for another string, and be added without failing. Relearning can change a column's table, so bytes that you read before it still need the old one.
+
+`add_packed` takes any bytes that `unpack` does, and keeps the string as `pack` would write it. So `read_packed` may return other bytes than you added, and under one table its results are equal just when the strings are. Since `add_packed` unpacks the string and packs it again, it's no faster than `add`.
 
 ## Fixed lists of values
 Countries, towns and product codes are learned whole. If your samples are up to 255 different strings of 1 to 16 bytes, each given at least twice, each packs to exactly one byte.
@@ -100,6 +115,8 @@ These hold for every table and string, as long as memory lasts, and are about th
 
 For columns:
 - Each position gives back exactly the string that was put there, whatever has since been added, relearned, saved or loaded. Any other position fails, and appends nothing. The count and the packed total are right, and adding leaves the table alone.
+- A position's packed bytes are what the column's present table packs its string to, and they unpack to that string. Any other position fails, and appends nothing.
+- `add_packed` takes just the bytes that the table can unpack, and the new position reads as they unpack. If it fails, nothing changes.
 - Each search returns the position of every string that matches, and no other, in rising order.
 - Relearning never makes the packed total larger. It takes the table that the strings would get afresh if that makes it smaller, and otherwise changes nothing.
 - `Column.of` keeps the two promises above about a learned table's total, with all of its strings counted as the samples.
@@ -132,4 +149,4 @@ Apart from fixed lists, no proof says that learning makes anything smaller. It's
 
 Learning took 40 to 100 ms, and it reads every sample up to 38 times. While it runs, it also keeps a count for each different sample of up to 16 bytes. In memory, a table has an index of a few hundred KB, and at most about 3 MB, so load it once and keep it.
 
-test/large_column.stet times a column of a million 50-byte URLs. Making it takes about 1.2 s, or 2.2 s with random bytes, and relearning about the same. Loading takes 0.4 s, reading every string 30 ms, and either search under 10 ms. The rounds of learning read only about 256 KB of a column, picked from all over it.
+test/large_column.stet times a column of a million 50-byte URLs. Making it takes about 1.2 s, or 2.2 s with random bytes, and relearning about the same. Loading takes 0.4 s, reading every string 30 ms, and either search under 10 ms. Reading every string packed takes 20 ms, and adding those to another column 0.5 s. The rounds of learning read only about 256 KB of a column, picked from all over it.
