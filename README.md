@@ -102,27 +102,36 @@ A packed string has no length, checksum or mark of its table. So keep its size y
 
 ## What's proved
 These hold for every table and string, as long as memory lasts, and are about the code that runs. proved.stet, shortpack.stet and src/column.stet state them.
+
+Every call that's listed above for a `Table` or a `Column` ends without a panic, on any input.
+
+For packing:
 - Any string unpacks to exactly what was packed.
-- No shorter bytes unpack to that string under the same table, and ties are settled as above.
+- No shorter bytes unpack to that string under the same table, and ties are settled as "The format" says.
 - A string grows by at most one byte for each of its bytes that isn't a fragment by itself, so none more than doubles.
-- Under one table, two packed strings are equal exactly when their originals are.
-- A table that's saved and loaded has the same fragments, and packs and unpacks as it did before. It takes at most 4,344 bytes.
-- A saved table is refused if any one byte is changed, if it's cut short, or if it has bytes after it. Other damage is left to its CRC-32, which is checked on every load, but can match by chance and is no defense against forgery.
+- Under one table, `pack` gives two strings the same bytes exactly when they're equal. Bytes from elsewhere can differ and still unpack to the same string.
 - `unpack` refuses just the bytes that have an unknown code or an unfinished escape, and `unpack_into` then leaves its list as it was.
-- A learned table doesn't make its own samples larger in total, unless they use all 256 byte values, which UTF-8 text never does. Then they grow by at most one byte for each use of the rarest value. This holds because `learn` measures the tables that it grows, and falls back on one of single bytes.
-- Up to 255 different samples of 1 to 16 bytes, each given at least twice, pack to exactly one byte each, with or without empty samples. With strays, the total keeps to the bound in "Fixed lists of values", within the limit that's given there.
-- Every call in the two tables above, including `learn`, ends without a panic on any input.
+
+For learning, both by `Table.learn` and by `Column.of`, where all of the column's strings count as samples. These sizes leave out the table itself.
+- A learned table doesn't make its own samples larger in total, unless they use all 256 byte values, which UTF-8 text never does. Then they grow by at most one byte for each use of the rarest value. This holds because learning measures its tables, and falls back on one of single bytes.
+- Up to 255 different samples of 1 to 16 bytes, each given at least twice, pack to exactly one byte each, with or without empty samples. With strays, the total keeps to the bound in "Fixed lists of values", but only within the limit that's given there.
 
 For columns:
-- Each position gives back exactly the string that was put there, whatever has since been added, relearned, saved or loaded. Any other position fails, and appends nothing. The count and the packed total are right, and adding leaves the table alone.
-- A position's packed bytes are what the column's present table packs its string to, and they unpack to that string. Any other position fails, and appends nothing.
-- `add_packed` takes just the bytes that the table can unpack, and the new position reads as they unpack. If it fails, nothing changes.
+- Each position gives back exactly the string that was put there, whatever has since been added, relearned, saved or loaded.
+- `read_packed` returns what the column's present table packs that string to, which unpacks to the string.
+- Reading a position that the column doesn't have fails, packed or not, and appends nothing.
+- The count and the packed total are right, and adding leaves the table alone.
+- `add_packed` accepts just the bytes that the column's table can unpack, and the new position reads as that table unpacks them. If it fails, nothing changes. It can't tell that bytes were packed with another table.
 - Each search returns the position of every string that matches, and no other, in rising order.
-- Relearning never makes the packed total larger. It takes the table that the strings would get afresh if that makes it smaller, and otherwise changes nothing.
-- `Column.of` keeps the two promises above about a learned table's total, with all of its strings counted as the samples.
+- Relearning never makes the packed total larger. It switches to the table that `Column.of` would learn for the strings if that makes the total smaller, and otherwise changes nothing.
+
+For saving:
+- A table that's saved and loaded has the same fragments, and packs and unpacks as it did before. It saves to at most 4,344 bytes.
 - A column that's saved and loaded has the same strings and fragments, and its saved size keeps to the bound in "Columns".
-- A saved column is refused if any one byte is changed, if it's cut short, or if it has bytes after it. A saved table is refused as a column, and the reverse.
-- Any bytes that load, even forged ones, give a column that reads and searches correctly. That's checked on every load, which packs each string again. Forged bytes can still hold other strings than you saved.
+- A saved table or column is refused if any one byte is changed, if it's cut short, or if it has bytes after it. Neither loads as the other.
+- Any bytes that load as a column, even forged ones, give one that reads and searches correctly. That's checked on every load, which packs each string again.
+
+Other damage to a saved table or column is left to its CRC-32, which is checked on every load. It can match by chance, and is no defense against forgery, so forged bytes can load with other fragments or strings than you saved.
 
 ## What's only tested
 Apart from fixed lists, no proof says that learning makes anything smaller. It's a heuristic, so it may not find the best table, and it can't help strings that have nothing in common. Random 16-byte identifiers typically grow by about half with a table learned from 10 others, by 3 or 4% with 100, and by about 0.4% with 2,000.
