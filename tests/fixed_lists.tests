@@ -1,6 +1,7 @@
-// Samples from a fixed list of values are learned whole, if they fit beside the strays' bytes.
+// Samples from a fixed list of values are learned whole, or in pieces of 16 bytes, if they fit.
 import random
 import shortpack { Table }
+import ./column_helpers { column_of }
 
 fn learned_from(samples: [List<u8>]) -> Table { Table.learn(samples.map(sample => sample[..])) }
 
@@ -110,4 +111,28 @@ test "samples of any bytes and sizes keep to the promised total, right up to the
   expect packed_total(table, samples) <= (promised_total(samples) else never)
   expect Set.of(table.fragments).size == table.fragments.size
   expect learned_from(samples.reversed()).fragments == table.fragments
+}
+
+// Checks both a learned table and a column, with the samples as they are, sorted and shuffled.
+fn expect_total_at_most(samples: List<List<u8>>, most: Int) {
+  var shuffled = samples, rng = random.new(1)
+  rng.shuffle(edit shuffled)
+  table = learned_from(samples)
+  expect packed_total(table, samples) <= most
+  expect learned_from(shuffled).save() == table.save()
+  expect Set.of(samples).all(sample => table.unpack(table.pack(sample)) == sample)
+  for strings in [samples, samples.sorted(), shuffled] {
+    expect column_of(strings).packed_total() <= most
+  }
+}
+
+test "one stray doesn't cost a full table of words their codes" {
+  set_time_limit(120s)
+  expect_total_at_most(given(draw_words(1, 255, 16), 400) + [copy "?".bytes], 102_002)
+}
+
+test "nor do rare words that are each given twice" {
+  set_time_limit(120s)
+  words = draw_words(1, 300, 14)
+  expect_total_at_most(given(words[..200], 500) + given(words[200..], 2), 105_600)
 }
