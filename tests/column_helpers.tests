@@ -1,4 +1,5 @@
 // What the tests of columns share.
+import random
 import shortpack { BadPosition, Column, Table }
 
 pub const six_strings: List<Text> = ["abcd", "abc", "ab", "", "abcd", "xab"]
@@ -32,3 +33,10 @@ pub fn column_of(strings: [List<u8>]) -> Column { Column.of(strings.map(text => 
 pub fn order_number(number: Int) -> List<u8> { copy "ORD-2026-{number.zero_pad(7)}".bytes }
 
 pub fn address(number: Int) -> List<u8> { copy "user{number}@example.com".bytes }
+
+pub fn draw_uuids(seed: Int, count: Size) -> List<List<u8>> {
+  var rng = random.new(seed)
+  List.filled_by(count, _ => {
+    [8, 4, 4, 4, 12].map(digits => rng.below(16.pow(digits)).hex(digits)).join("-").into_bytes()
+  })
+}

@@ -1,5 +1,7 @@
 import shortpack { Column, Table }
-import ./column_helpers { address, column_of, expect_holds, expect_searches_match, order_number }
+import ./column_helpers {
+  address, column_of, draw_uuids, expect_holds, expect_searches_match, order_number,
+}
 
 test "a column whose strings have drifted becomes the one that they'd make afresh" {
   set_time_limit(120s)
@@ -17,6 +19,22 @@ test "a column whose strings have drifted becomes the one that they'd make afres
   expect saved == column_of(strings).save()
   expect not column.relearn()
   expect column.save() == saved
+}
+
+test "relearning finds a fixed list of long values that were added later" {
+  set_time_limit(120s)
+  uuids = draw_uuids(1, 60)
+  strings = List.filled_by(1000, at => order_number(at)) + List.filled(800, uuids).flatten()
+  var column = column_of(strings[..1000])
+  for text in strings[1000..] { column.add(text) }
+
+  expect column.relearn()
+  expect column.packed_total() <= 176_000
+  expect_holds(column, strings.map(text => text[..]))
+
+  positions = List.filled_by(800, turn => 1000 + 60 * turn)
+  expect column.find_equal(uuids[0]) == positions
+  expect Column.load(column.save()).find_equal(uuids[0]) == positions
 }
 
 test "a table that's better than a learned one, or just as good, is kept" {

@@ -1,7 +1,7 @@
 // Samples from a fixed list of values are learned whole, or in pieces of 16 bytes, if they fit.
 import random
 import shortpack { Table }
-import ./column_helpers { column_of }
+import ./column_helpers { column_of, draw_uuids }
 
 fn learned_from(samples: [List<u8>]) -> Table { Table.learn(samples.map(sample => sample[..])) }
 
@@ -135,4 +135,24 @@ test "nor do rare words that are each given twice" {
   set_time_limit(120s)
   words = draw_words(1, 300, 14)
   expect_total_at_most(given(words[..200], 500) + given(words[200..], 2), 105_600)
+}
+
+test "a list of UUIDs packs to three bytes each, with or without strays" {
+  set_time_limit(120s)
+  uuids = given(draw_uuids(1, 60), 800)
+  strays = given([[]], 1000) + [copy "unknown".bytes] + given([copy "N/A".bytes], 2)
+  expect_total_at_most(uuids, 144_000)
+  expect_total_at_most(uuids + strays, 144_016)
+}
+
+test "words that are a letter too long for a fragment pack to two bytes each" {
+  set_time_limit(120s)
+  expect_total_at_most(given(draw_words(1, 100, 17), 480), 96_000)
+}
+
+test "85 UUIDs fill the table, and 86 still round trip and don't grow" {
+  set_time_limit(120s)
+  uuids = draw_uuids(1, 86)
+  expect_total_at_most(given(uuids[..85], 2), 510)
+  expect_total_at_most(given(uuids, 2), 6192)
 }
