@@ -2,6 +2,7 @@
 // This file has no "pub module" line, so users can't import it.
 
 import ./shortpack { Column, Table }
+import ./src/common
 import ./src/format
 import ./src/learner
 import ./src/repeats
@@ -67,6 +68,13 @@ pub proof fn each_value_of_a_fixed_list_takes_one_byte(samples: [[u8]]) {
   if Table.learn(samples) returns table { learner.no_value_can_take_more(table.fragments, samples) }
 }
 
+pub proof fn common_samples_take_a_byte_for_each_piece(samples: [[u8]], times: Int) {
+  require times >= 2, common.pieces_needed(samples, times) <= 255
+  claim if Table.learn(samples) returns table {
+    samples.sum(sample => table.pack(sample).size) <= common.promised_size(samples, times)
+  }
+}
+
 pub proof fn equal_just_when_originals_are(table: Table, one: [u8], other: [u8]) {
   claim (table.pack(one) == table.pack(other)) == (one == other)
 
@@ -121,6 +129,13 @@ pub proof fn a_column_learns_a_fixed_list_whole(strings: [[u8]]) {
   require repeats.codes_needed(strings) <= 255
   claim if Column.of(strings) returns column {
     column.packed_total() <= repeats.promised_size(strings)
+  }
+}
+
+pub proof fn a_column_learns_its_common_strings(strings: [[u8]], times: Int) {
+  require times >= 2, common.pieces_needed(strings, times) <= 255
+  claim if Column.of(strings) returns column {
+    column.packed_total() <= common.promised_size(strings, times)
   }
 }
 

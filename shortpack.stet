@@ -4,6 +4,7 @@ pub module
 
 part src/column, src/proofs/column
 
+import ./src/common
 import ./src/format { max_fragment_size, max_fragments }
 import ./src/learner
 import ./src/packer { Packer }
@@ -54,6 +55,8 @@ pub fn Table.learn(samples: [[u8]]) -> Table {
   claim if repeats.codes_needed(samples) <= 255 {
     learner.packed_total(result.fragments, samples) <= repeats.promised_size(samples)
   }
+
+  claim common.is_within_bound(learner.packed_total(result.fragments, samples), samples)
 
   Table.build(learner.learn(samples))
 }

@@ -49,6 +49,8 @@ pub fn Column.of(strings: [[u8]]) -> Column {
     learner.packed_total(result.table.fragments, strings) <= repeats.promised_size(strings)
   }
 
+  claim common.is_within_bound(learner.packed_total(result.table.fragments, strings), strings)
+
   var column = Column(Table.build(learner.learn_for_column(strings)))
   for text in strings { column.add(text) }
   column.packed.shrink_to_fit()

@@ -156,3 +156,31 @@ test "85 UUIDs fill the table, and 86 still round trip and don't grow" {
   expect_total_at_most(given(uuids[..85], 2), 510)
   expect_total_at_most(given(uuids, 2), 6192)
 }
+
+// The least that README.md's rule for common samples promises, with N from 2 to 7.
+fn common_total(samples: [List<u8>]) -> Int {
+  totals = [2, 3, 4, 5, 6, 7].filter_map(times => {
+    common = samples.filter(sample => samples.count(other => other == sample) >= times)
+    if Set.of(common).keys().sum(sample => sample.size.ceil_div(16)) > 255 { return none }
+    others = samples.filter(sample => not common.has(sample))
+    some(common.sum(sample => sample.size.ceil_div(16)) + 2 * others.sum(sample => sample.size))
+  })
+
+  totals.min() else never
+}
+
+test "common samples of any bytes and sizes keep to the bound, on both sides of its limit" {
+  set_time_limit(120s)
+  var rng = random.new(1), samples = List<List<u8>>(), pieces_left = each(254, 255, 256)
+  longest = each(16, 70, 4100)
+  values = each(3, 256)
+  while pieces_left > 0 {
+    size = rng.below(min(longest, 16 * pieces_left) + 1)
+    sample = List.filled_by(size, _ => u8(255 - rng.below(values)))
+    samples.append(given([sample], 4 + rng.below(3)))
+    pieces_left -= size.ceil_div(16)
+  }
+
+  for times in 1..4 { samples.append(given([rng.bytes(20)], times)) }
+  expect_total_at_most(samples, common_total(samples))
+}
