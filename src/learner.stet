@@ -4,11 +4,13 @@
 // which piece follows it. The fragments then compete for the next table with the escaped bytes and
 // with neighbors joined into one, by how many bytes each would save.
 //
-// If the samples come from a fixed list, a table of the values themselves can beat every round.
+// If the samples come from a fixed list, a table of the values themselves, whole or cut up, can
+// beat every round.
 
 part proofs/learner
 
 import sorted
+import ./common
 import ./format {
   Fragment, Fragments, encoding, escape, is_packed, max_fragment_size, max_fragments,
 }
@@ -80,14 +82,19 @@ fn or_fixed_list(take grown: Fragments, grown_size: Total, samples: [[u8]]) -> F
     packed_total(result, samples) <= repeats.promised_size(samples)
   }
 
-  // The list's table isn't measured, since its index can take a third as long as all the rounds.
-  if repeats.fixed_list(samples) is some(list) and list.max_packed_size < grown_size {
-    whole: Fragments = list.fragments + spare_bytes(list.fragments, samples)
-    proof repeats.covered_samples_keep_the_promise(whole, samples)
-    whole
-  } else {
-    grown
+  // A list's table isn't measured, since its index can take a third as long as all the rounds.
+  var best = grown, max_size = grown_size
+  if repeats.fixed_list(samples) is some(list) and list.max_packed_size < max_size {
+    best = list.fragments + spare_bytes(list.fragments, samples)
+    max_size = list.max_packed_size
+    proof repeats.covered_samples_keep_the_promise(best, samples)
   }
+
+  if common.pieces_to_beat(samples, max_size) is some(pieces) {
+    best = pieces.fragments + spare_bytes(pieces.fragments, samples)
+  }
+
+  best
 }
 
 // As many of the samples' other bytes as the table has room for, with the commonest first.

@@ -77,4 +77,16 @@ fn main() {
   for at, original in urls + orders {
     check(column.read(at) == original.bytes, "a string didn't read back")
   }
+
+  time_fixed_list(urls)
+}
+
+// 63 URLs of four pieces each fit in a table, but not with the 64th, which is a little rarer.
+fn time_fixed_list(urls: [Text]) {
+  turns = count / 64
+  strings = List.filled_by(turns * 64 - 1, at => urls[at % 64].bytes)
+  var total = 0
+  making = timed("make from a list", 1, () => { total = Column.of(strings).packed_total() })
+  check(making < 10s, "making the list's column took more than a few seconds")
+  check(total <= 63 * turns * 4 + (turns - 1) * 2 * urls[63].size, "the list wasn't learned")
 }

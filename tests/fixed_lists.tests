@@ -159,10 +159,12 @@ test "85 UUIDs fill the table, and 86 still round trip and don't grow" {
 
 // The least that README.md's rule for common samples promises, with N from 2 to 7.
 fn common_total(samples: [List<u8>]) -> Int {
+  var counts = Map<List<u8>, Int>()
+  for sample in samples { counts.increment(sample) }
   totals = [2, 3, 4, 5, 6, 7].filter_map(times => {
-    common = samples.filter(sample => samples.count(other => other == sample) >= times)
+    common = samples.filter(sample => counts[sample] >= times)
     if Set.of(common).keys().sum(sample => sample.size.ceil_div(16)) > 255 { return none }
-    others = samples.filter(sample => not common.has(sample))
+    others = samples.filter(sample => counts[sample] < times)
     some(common.sum(sample => sample.size.ceil_div(16)) + 2 * others.sum(sample => sample.size))
   })
 
