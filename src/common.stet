@@ -4,58 +4,119 @@
 // more is promised, so the fewest are used with which the pieces fit. Unlike in repeats.stet, the
 // other samples get no codes set aside, so at worst they double, and they can't crowd the list out.
 
-import ./format { Fragment, Fragments, max_fragment_size, max_fragments }
+part proofs/common
+
+import ./format { Fragment, Fragments, encoding, max_fragment_size, max_fragments }
 
 // How many times each different sample is given.
 type Counts = Map<[u8], Int>
+type Tally = MapEntry<[u8], Int>
 
 // Any table with these fragments keeps to the bound for samples that are given this many times.
 pub data Pieces { fragments: Fragments, times: Int }
 
 // Returns the common samples' pieces, unless a packed total of `total` keeps to the bound already.
 pub fn pieces_to_beat(samples: [[u8]], total: i128) -> Pieces? {
+  claim never panics
+  claim if result is some(pieces) {
+    covers(pieces.fragments, samples, pieces.times)
+      and promised_size(samples, pieces.times) < total
+      and is_within_bound(promised_size(samples, pieces.times), samples)
+  } else {
+    is_within_bound(total, samples)
+  }
+
   counts = try count_each(samples, total)
-  times = fewest_times(counts)
+  var common = counts.entry_list()
+  times = keep_common(edit common)
+  proof fewest_times_promise_most(counts, samples, times)
 
   var promised: i128 = 0
-  for sample in samples {
+  for at, sample in samples {
+    invariant promised == samples[..at].sum(each => allowance(samples, each, times))
+    invariant 0 <= promised <= at * (2 << 48)
+
     promised += if counts[sample] >= times { pieces_in(sample) } else { 2 * sample.size }
   }
 
   if total <= promised { return none }
-  Pieces { fragments: cut_up(counts, times), times }
+  Pieces { fragments: cut_up(common), times }
 }
 
 // Counting millions of different samples takes time and memory. All but a table's worth of them are
 // allowed to double, so this returns none as soon as they alone would allow `total`.
 fn count_each(samples: [[u8]], total: i128) -> Counts? {
+  claim never panics
+  claim if result is some(counts) {
+    are_counts(counts, samples)
+  } else {
+    is_within_bound(total, samples)
+  }
+
   var counts = Counts(), different_size: i128 = 0
-  for sample in samples {
+  for at, sample in samples {
+    invariant are_counts(counts, samples[..at])
+    invariant different_size == counts.entry_list().sum(tally => tally.key.size)
+    invariant 0 <= different_size <= at * (1 << 48) and counts.size <= at
+
     edit count = counts.get_or_insert(sample, 0)
     count += 1
     if count == 1 { different_size += sample.size }
-    if total <= 2 * (different_size - max_fragments * max_fragment_size) { return none }
+    if total <= 2 * (different_size - max_fragments * max_fragment_size) {
+      proof most_may_double(counts, samples, total)
+      return none
+    }
   }
 
   counts
 }
 
-// The fewest times, from 2 up, for which the common samples' pieces fit in a table.
-fn fewest_times(counts: Counts) -> Int {
-  // A sample stays for fewer passes than its count, so they cost no more than the counting did.
-  var times = 2, common = counts.entry_list()
-  loop {
-    common.retain(entry => entry.value >= times)
-    if common.sum(entry => i128(pieces_in(entry.key))) <= max_fragments { return times }
-    times += 1
+// Keeps the common samples, for the fewest times from 2 up with which their pieces fit in a table,
+// and returns those times.
+fn keep_common(edit tallies: List<Tally>) -> Int {
+  proved require every tally in tallies { tally.value <= 1 << 48 }
+  claim never panics
+  claim tallies == given_at_least(old tallies, result) and pieces_of(tallies) <= max_fragments
+  claim every fewer in 2..result {
+    pieces_of(given_at_least(old tallies, fewer)) > max_fragments
   }
+
+  // A sample stays for fewer passes than its count, so they cost no more than the counting did.
+  var times = 2
+  tallies.retain(tally => tally.value >= times)
+  while tallies.sum(tally => i128(pieces_in(tally.key))) > max_fragments {
+    decreases (1 << 48) + 1 - times
+    invariant times >= 2 and tallies == given_at_least(old tallies, times)
+    invariant every fewer in 2..times {
+      pieces_of(given_at_least(old tallies, fewer)) > max_fragments
+    }
+
+    prove tallies.size > 0 and times <= tallies[0].value <= 1 << 48
+    proof one_more_time(old tallies, times)
+    times += 1
+    tallies.retain(tally => tally.value >= times)
+  }
+
+  times
 }
 
-fn cut_up(counts: Counts, times: Int) -> Fragments {
+fn cut_up(common: [Tally]) -> Fragments {
+  proved require pieces_of(common) <= max_fragments
+  claim never panics
+  claim every tally in common { has_pieces(result, tally.key) }
+
   var pieces = Set<Fragment>()
-  for sample, count in counts {
-    if count < times { continue }
-    for piece in sample.chunks(max_fragment_size) { pieces.add(copy piece) }
+  for done, tally in common {
+    invariant pieces.size + pieces_of(common[done..]) <= max_fragments
+    invariant every earlier in common[..done] { has_pieces(pieces.keys(), earlier.key) }
+
+    spec before = pieces
+    for at in 0..pieces_in(tally.key) {
+      invariant pieces.size <= before.size + at and every earlier in before { pieces.has(earlier) }
+      invariant every cut in 0..at { pieces.has(piece(tally.key, cut)) }
+
+      pieces.add(copy tally.key[at * max_fragment_size..].first_items(max_fragment_size))
+    }
   }
 
   // They were found in the samples' order, which mustn't matter.
@@ -94,5 +155,12 @@ pub spec fn is_within_bound(total: Int, samples: [[u8]]) -> Bool {
     if times >= 2 and pieces_needed(samples, times) <= 255 {
       total <= promised_size(samples, times)
     }
+  }
+}
+
+// Whether a table has each piece of each common sample.
+pub spec fn covers(fragments: Fragments, samples: [[u8]], times: Int) -> Bool {
+  every sample in samples {
+    not is_common(samples, sample, times) or has_pieces(fragments, sample)
   }
 }

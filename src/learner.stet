@@ -48,6 +48,8 @@ pub fn learn(samples: [[u8]]) -> Fragments {
     packed_total(result, samples) <= repeats.promised_size(samples)
   }
 
+  claim common.is_within_bound(packed_total(result, samples), samples)
+
   (grown, grown_size) = grow(samples)
   or_fixed_list(grown, grown_size, samples)
 }
@@ -59,6 +61,8 @@ pub fn learn_for_column(strings: [[u8]]) -> Fragments {
   claim if repeats.codes_needed(strings) <= 255 {
     packed_total(result, strings) <= repeats.promised_size(strings)
   }
+
+  claim common.is_within_bound(packed_total(result, strings), strings)
 
   (sampled, _) = grow(sampler.draw(strings))
   var best: Fragments = sampled + spare_bytes(sampled, strings), best_size = measure(best, strings)
@@ -82,6 +86,8 @@ fn or_fixed_list(take grown: Fragments, grown_size: Total, samples: [[u8]]) -> F
     packed_total(result, samples) <= repeats.promised_size(samples)
   }
 
+  claim common.is_within_bound(packed_total(result, samples), samples)
+
   // A list's table isn't measured, since its index can take a third as long as all the rounds.
   var best = grown, max_size = grown_size
   if repeats.fixed_list(samples) is some(list) and list.max_packed_size < max_size {
@@ -91,7 +97,9 @@ fn or_fixed_list(take grown: Fragments, grown_size: Total, samples: [[u8]]) -> F
   }
 
   if common.pieces_to_beat(samples, max_size) is some(pieces) {
+    spec times = pieces.times
     best = pieces.fragments + spare_bytes(pieces.fragments, samples)
+    proof common.covered_samples_keep_the_promise(best, samples, times)
   }
 
   best
