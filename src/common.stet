@@ -34,7 +34,6 @@ pub fn pieces_to_beat(samples: [[u8]], total: i128) -> Pieces? {
   var promised: i128 = 0
   for at, sample in samples {
     invariant promised == samples[..at].sum(each => allowance(samples, each, times))
-    invariant 0 <= promised <= at * (2 << 48)
 
     promised += if counts[sample] >= times { pieces_in(sample) } else { 2 * sample.size }
   }

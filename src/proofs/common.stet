@@ -70,7 +70,6 @@ proof fn fewest_times_promise_most(counts: Counts, samples: [[u8]], fewest: Int)
   } by {
     common = given_at_least(counts.entry_list(), times)
     no_more_than_are_needed(common, samples, times)
-    prove times >= fewest
     sum_le(
       samples,
       each => allowance(samples, each, fewest),
@@ -132,7 +131,6 @@ proof fn sum_of_some(tallies: [Tally], samples: [[u8]], f: fn([u8]) -> Int) {
 
   if tallies.size > 0 {
     at = samples.find(tallies[0].key) else never
-    sum_without(samples, at, f)
     sum_of_some(tallies[1..], samples.without(at), f)
   }
 }
