@@ -1,0 +1,39 @@
+// Many columns that were started with one table.
+import random
+import shortpack { Column, Table }
+import tasks
+import ./column_helpers { expect_holds, order_number }
+
+fn draw_paths(count: Size) -> List<Text> {
+  var rng = random.new(1)
+  names = List.filled_by(300, _ => {
+    List.filled_by(rng.between(4, 12), _ => u8('a' + rng.below(26))).utf8_lossy()
+  })
+
+  List.filled_by(count, _ => {
+    "/projects/" + List.filled_by(4, _ => names[rng.below(1 + rng.below(300))]).join("/") + ".txt"
+  })
+}
+
+test "2,000 columns of one path take little memory, and relearning one changes no other" {
+  set_time_limit(120s)
+  paths = draw_paths(2000)
+  table = Table.learn(paths.map(path => path.bytes))
+  saved_table = table.save()
+
+  _ = tasks.isolated(limits: tasks.Limits { memory: 55_000_000 }, () => {
+    var columns = List.filled_by(2000, _ => Column.new(table))
+    for at, path in paths { columns[at].add(path) }
+    saved = columns.map(column => column.save())
+
+    for number in 0..1000 { columns[0].add(order_number(number)) }
+    expect columns[0].relearn() and columns[0].table.save() != saved_table
+    expect columns[0].read(0) == paths[0].bytes and columns[0].read(1) == order_number(0)
+    for at in 1..2000 {
+      expect columns[at].save() == saved[at]
+      expect_holds(columns[at], [paths[at].bytes])
+    }
+  })
+
+  expect table.save() == saved_table
+}
