@@ -24,6 +24,7 @@ None.
 18. The packed bytes that I read from a position unpack, under the column's present table, to the string at that position. They're what that table packs the string to, however it was added.
 19. When I add packed bytes, the new position reads as the table unpacks them, and the table doesn't change. If they don't unpack, I get the failure that unpacking gives, and nothing changes. Rules 11, 12 and 16 hold even for a spelling that `pack` wouldn't write.
 20. A sample's *pieces* are its size divided by 16, rounded up. For any N of 2 or more, call a sample *common* if it's given, whole, at least N times. If the different common samples have at most 255 pieces in all, my samples pack in total to no more than one byte for each piece of a common sample, each time that it's given, plus twice the unpacked size of the others. That holds for every such N.
+21. Each column that I start with a table that I already hold takes at most 25 KB more while it's empty. Changing or dropping a column affects neither another nor my table.
 
 ## Other rules
 - Learning needn't find the best table. Rules 6, 8, 10, 14 and 20 are all that it promises about size.

@@ -37,3 +37,41 @@ test "2,000 columns of one path take little memory, and relearning one changes n
 
   expect table.save() == saved_table
 }
+
+// Each way to come by a table.
+type Source = chosen | learned | loaded | made_column | loaded_column | relearned_column
+
+fn table_from(source: Source, fragments: [[u8]]) -> Table {
+  samples = fragments + fragments
+  match source {
+    :chosen => Table.of(fragments)
+    :learned => Table.learn(samples)
+    :loaded => Table.load(Table.of(fragments).save())
+    :made_column => Column.of(samples).table
+    :loaded_column => Column.load(Column.new(Table.of(fragments)).save()).table
+    :relearned_column => {
+      var column = Column.new(Table.of([]))
+      for text in samples { column.add(text) }
+      column.relearn()
+      column.table
+    }
+  }
+}
+
+// 255 random fragments of 16 bytes make the largest table that there is.
+test "an empty column takes at most 25 KB, whatever its table and wherever that came from" {
+  set_time_limit(120s)
+  var rng = random.new(1)
+  size = each(1, 5, 16)
+  fragments = List.filled_by(each(10, 255), _ => rng.bytes(size))
+  table = table_from(each(Source.all), fragments.map(fragment => fragment[..]))
+
+  _ = tasks.isolated(limits: tasks.Limits { memory: 200 * 25_000 }, () => {
+    var columns: List<Column> = [Column.new(table)]
+    for at in 1..200 {
+      columns.push(Column.new(if at % 2 == 0 { table } else { columns[at - 1].table }))
+    }
+
+    expect columns.all(column => column.table.fragments == table.fragments)
+  })
+}
