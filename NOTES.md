@@ -1,7 +1,7 @@
 # Notes
 
 ## Open questions
-None.
+- Does any caller keep a `Table` or a `Column` in a `const`? Rule 21 needs a table's copies to share its index, and Stet lets no constant hold anything that's shared by a count. I put rule 21 first, so such a caller keeps the saved bytes in the constant, and loads them at the start.
 
 ## Rules that must always hold
 1. I get back exactly the string that I packed, from its packed bytes and the table alone, however unlike the samples it is.

@@ -33,13 +33,19 @@ BadFragments is Shown {
 }
 
 // Up to 255 fragments of 1 to 16 bytes. A fragment's position is its code. A table never changes.
-pub type Table { pub readonly fragments: Fragments, packer: Packer, unpacker: Unpacker }
+pub type Table {
+  pub readonly fragments: Fragments,
+
+  // This takes up to 3 MB, so the table's copies share it. The rest is under 25 KB.
+  packer: Frozen<Packer>,
+  unpacker: Unpacker,
+}
   claim @packer.fragments == @fragments and @unpacker.fragments == @fragments
 
 fn Table.build(take fragments: Fragments) -> Table {
   claim result.fragments == fragments
 
-  Table { packer: Packer(fragments), unpacker: Unpacker(fragments), fragments }
+  Table { packer: Frozen.of(Packer(fragments)), unpacker: Unpacker(fragments), fragments }
 }
 
 // Learns a table from strings like those that it will pack. A few thousand are plenty, and the

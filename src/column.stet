@@ -26,7 +26,7 @@ pub type Column {
   // Each string was once a real list, though this one has no limit.
   claim every text in @strings { text.size <= 1 << 48 }
 
-// Starts an empty column that packs with this table.
+// Starts an empty column that packs with this table. It shares the table's index, so it's cheap.
 pub fn Column.new(take table: Table) -> Column {
   claim never panics
   claim terminates

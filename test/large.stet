@@ -1,6 +1,7 @@
 // Runs the package on far more data than the other tests do.
+import cores
 import random
-import shortpack { Table }
+import shortpack { Column, Table }
 
 fn check(holds: Bool, problem: Str) {
   if not holds { panic("{problem}") }
@@ -37,4 +38,21 @@ fn main() {
   listed = Table.learn(samples)
   total = samples.sum(sample => listed.pack(sample).size)
   check(total <= 100_000 + strays.sum(stray => stray.size), "the list wasn't learned whole")
+
+  // Several cores start, fill, relearn and drop columns that share one table, all at once.
+  saved = table.save()
+  are_right = cores.map(urls[..20_000].chunks(100).list(), part => fills_columns(table, part))
+  check(are_right.all(is_right => is_right), "a column with a shared table didn't read back")
+  check(table.save() == saved and table.pack(urls[0]) == packed[0], "the shared table changed")
+}
+
+fn fills_columns(table: Table, texts: [Text]) -> Bool {
+  var columns = texts.map(_ => Column.new(table))
+  for at, text in texts { columns[at].add(text) }
+  columns[0].relearn()
+  for at, text in texts {
+    if columns[at].read(0) != text.bytes { return false }
+  }
+
+  true
 }

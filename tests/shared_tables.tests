@@ -75,3 +75,17 @@ test "an empty column takes at most 25 KB, whatever its table and wherever that 
     expect columns.all(column => column.table.fragments == table.fragments)
   })
 }
+
+test "columns outlive their table and each other" {
+  paths = draw_paths(100)
+  strings = paths.map(path => path.bytes)
+  var table = Table.learn(strings), columns = List.filled_by(3, _ => Column.new(table))
+  table = Table.of([])
+  while columns.pop() is some(last) {
+    var column = last
+    for text in strings { column.add(text) }
+    expect_holds(column, strings)
+  }
+
+  expect table.fragments.is_empty()
+}
