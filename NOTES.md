@@ -20,7 +20,7 @@
 14. The same list always makes the same column. Rules 6, 10 and 20 hold for it with all of its strings counted as the samples. In any order, the kinds of rule 8 pack to at most about a tenth more than with 2,000 random samples.
 15. Bytes that were forged to match a column's checksum are either refused, or give a column that reads and searches correctly throughout. No number in them can exhaust my memory.
 16. Call a string *short* if it packs to under 128 bytes. My saved column takes at most its saved table, its packed total, 1 byte for each short string, 8 for each other, and 32 more. In memory, apart from its table, a large column of short strings that was just made, loaded or changed by relearning takes at most its packed total plus 2 bytes a string.
-17. Reading a position takes no longer as my column grows, and nor does adding a string, on average, whether it's packed or not. A search never holds the whole column unpacked. One for equals is faster than reading every string, unless the column is hardly larger than the string that's sought. Making a column of a million 50-byte strings takes a few seconds at most.
+17. Reading a position takes no longer as my column grows, and nor does adding a string, on average, whether it's packed or not. A search never holds the whole column unpacked. Apart from the time to pack the sought string once, one for equals is faster than reading every string. Making a column of a million 50-byte strings, even if they're all different, takes a few seconds at most.
 18. The packed bytes that I read from a position unpack, under the column's present table, to the string at that position. They're what that table packs the string to, however it was added.
 19. When I add packed bytes, the new position reads as the table unpacks them, and the table doesn't change. If they don't unpack, I get the failure that unpacking gives, and nothing changes. Rules 11, 12 and 16 hold even for a spelling that `pack` wouldn't write.
 20. A sample's *pieces* are its size divided by 16, rounded up. For any N of 2 or more, call a sample *common* if it's given, whole, at least N times. If the different common samples have at most 255 pieces in all, my samples pack in total to no more than one byte for each piece of a common sample, each time that it's given, plus twice the unpacked size of the others. That holds for every such N.

@@ -159,3 +159,5 @@ Apart from fixed lists, no proof says that learning makes anything smaller. It's
 Learning took 40 to 100 ms, and it reads every sample up to 38 times. While it runs, it also keeps a count for each different sample of up to 16 bytes. In memory, a table has an index of a few hundred KB, and at most about 3 MB, so load it once and keep it.
 
 test/large_column.stet times a column of a million 50-byte URLs. Making it takes about 1.2 s, or 2.2 s with random bytes, and relearning about the same. Loading takes 0.4 s, reading every string 30 ms, and either search under 10 ms. Reading every string packed takes 20 ms, and adding those to another column 0.5 s. The rounds of learning read only about 256 KB of a column, picked from all over it.
+
+A search for equals packs the sought string once, and apart from that it's faster than reading every string. In a column of a few long strings, the packing is most of the time: with 20 strings of 97 KB, the search takes about 0.8 ms, and reading them all 0.3 ms.

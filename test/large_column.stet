@@ -8,15 +8,16 @@ fn check(holds: Bool, problem: Str) {
   if not holds { panic("{problem}") }
 }
 
+fn time_of<E>(work: fn() fails E) -> Duration fails E {
+  start = Clock.monotonic()
+  work()
+  Clock.monotonic() - start
+}
+
 // The best of some tries, since the machine may be busy.
 fn timed<E>(name: Str, tries: Int, work: fn() fails E) -> Duration fails E {
   var best = 24h
-  for _ in 0..tries {
-    start = Clock.monotonic()
-    work()
-    best = min(best, Clock.monotonic() - start)
-  }
-
+  for _ in 0..tries { best = min(best, time_of(work)) }
   Console.print("{name}: {best.ms()} ms")
   best
 }
@@ -79,6 +80,7 @@ fn main() {
   }
 
   time_fixed_list(urls)
+  time_long_strings()
 }
 
 // 63 URLs of four pieces each fit in a table, but not with the 64th, which is a little rarer.
@@ -89,4 +91,27 @@ fn time_fixed_list(urls: [Text]) {
   making = timed("make from a list", 1, () => { total = Column.of(strings).packed_total() })
   check(making < 10s, "making the list's column took more than a few seconds")
   check(total <= 63 * turns * 4 + (turns - 1) * 2 * urls[63].size, "the list wasn't learned")
+}
+
+// Here most of a search's time goes to packing the string that's sought.
+fn time_long_strings() {
+  texts = List.filled_by(20, shop => {
+    orders = "https://shop{shop}.example.com/orders"
+    List.filled_by(2000, at => "{orders}/{at * 7919}?page={at % 9}").join("\n")
+  })
+
+  column = Column.of(texts.map(text => text.bytes))
+  var packing = 24h, searching = 24h, reading = 24h, bytes = List<u8>(), found = List<Size>()
+
+  // The three take turns, so that a busy moment can't slow just one of them.
+  for _ in 0..200 {
+    packing = min(packing, time_of(() => { bytes = column.table.pack(texts[0]) }))
+    searching = min(searching, time_of(() => { found = column.find_equal(texts[0]) }))
+    reading = min(reading, time_of(() => {
+      for at in 0..texts.size { bytes = column.read(at) }
+    }))
+  }
+
+  check(found == [0] and bytes == texts[19].bytes, "the long strings were mixed up")
+  check(searching - packing < reading, "a search took longer than packing once and reading all")
 }
