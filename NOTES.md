@@ -17,7 +17,7 @@
 11. Each position of my column gives back exactly the string that I put there, whatever I've since added, relearned, saved or loaded.
 12. A search of my column finds every position whose string matches, and no other, in rising order.
 13. Relearning never makes my column's packed total larger. It gives the column that my strings would make afresh if that's smaller, and otherwise changes nothing.
-14. The same list always makes the same column. Rules 6, 10 and 20 hold for it with all of its strings counted as the samples. In any order, the kinds of rule 8 pack to at most about a tenth more than with 2,000 random samples.
+14. The same list always makes the same column. Rules 6, 10 and 20 hold for it with all of its strings counted as the samples. In sorted, shuffled and alternating lists, the kinds of rule 8 pack to at most about a tenth more than with 2,000 random samples. A specially built order can pack several times worse.
 15. Bytes that were forged to match a column's checksum are either refused, or give a column that reads and searches correctly throughout. No number in them can exhaust my memory.
 16. Call a string *short* if it packs to under 128 bytes. My saved column takes at most its saved table, its packed total, 1 byte for each short string, 8 for each other, and 32 more. In memory, apart from its table, a large column of short strings that was just made, loaded or changed by relearning takes at most its packed total plus 2 bytes a string.
 17. Reading a position takes no longer as my column grows, and nor does adding a string, on average, whether it's packed or not. A search never holds the whole column unpacked. Apart from the time to pack the sought string once, one for equals is faster than reading every string. Making a column of a million 50-byte strings, even if they're all different, takes a few seconds at most.

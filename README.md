@@ -75,6 +75,8 @@ fn main() {
 
 Call a string *short* if it packs to under 128 bytes. A saved column takes at most its saved table, its packed total, 1 byte for each short string, 8 for each other, and 32 more. In memory, apart from its table, a large column of short strings takes its packed total and about 1.5 bytes a string, when it was just made, loaded or changed by relearning. Adding may leave spare room.
 
+`Column.of` picks its samples by their positions. That works about as well as random samples do in a sorted, shuffled or alternating list, but a specially built order can pack several times worse, and relearning won't mend it. You can then learn a table from your own random samples, start a column with `Column.new(table)`, and add the strings to it.
+
 Strings can go in and out packed, as when you copy a search's results:
 
 ```stet
