@@ -75,6 +75,8 @@ fn main() {
 
 Call a string *short* if it packs to under 128 bytes. A saved column takes at most its saved table, its packed total, 1 byte for each short string, 8 for each other, and 32 more. In memory, apart from its table, a large column of short strings takes its packed total and about 1.5 bytes a string, when it was just made, loaded or changed by relearning. Adding may leave spare room.
 
+Columns that are started with the same table share its index, so each takes at most 25 KB while it's empty. They're still independent: changing or dropping one affects neither another nor your table.
+
 `Column.of` picks its samples by their positions. That works about as well as random samples do in a sorted, shuffled or alternating list, but a specially built order can pack several times worse, and relearning won't mend it. You can then learn a table from your own random samples, start a column with `Column.new(table)`, and add the strings to it.
 
 Strings can go in and out packed, as when you copy a search's results:
@@ -93,9 +95,11 @@ for position in column.find_starting_with("ORD-2026-00123") {
 ## Fixed lists of values
 Countries, towns and product codes are learned whole. If your samples are up to 255 different strings of 1 to 16 bytes, each given at least twice, each packs to exactly one byte.
 
-A few strays don't spoil the total. Call a sample *repeated* if it has 1 to 16 bytes and is among the samples, whole, at least twice. Add the number of different repeated samples to the number of different byte values in all the other samples. If that comes to 255 or less, the samples pack in total to no more than one byte for each repeated sample, each time that it's given, plus the unpacked size of the others.
+Longer values, such as UUIDs, are learned in pieces, and strays don't crowd a list out. A sample's *pieces* are its size divided by 16, rounded up. For any N of 2 or more, call a sample *common* if it's given, whole, at least N times. If the different common samples have at most 255 pieces in all, the samples pack in total to no more than one byte for each piece of a common sample, each time that it's given, plus twice the unpacked size of the others. That holds for every such N, and for `Column.of`, with all of its strings as the samples. So 60 UUIDs that are each given 800 times take at most 144,000 bytes, or 144,014 with one `unknown` among them.
 
-If it comes to more than 255, that isn't promised, and the change can be sudden: 255 random words of 16 letters pack to 1 byte each, and 256 to about 11. A long list also leaves little room for single bytes, so strings that aren't on it can double.
+Strays don't even grow in total, if there's room for their bytes. Call a sample *repeated* if it has 1 to 16 bytes and is among the samples, whole, at least twice. Add the number of different repeated samples to the number of different byte values in all the other samples. If that comes to 255 or less, the samples pack in total to no more than one byte for each repeated sample, each time that it's given, plus the unpacked size of the others.
+
+Nothing more is promised. The limit of 255 pieces is 255 values of up to 16 bytes, or 85 UUIDs, and past it the change can be sudden. If they're all given equally often, 255 random words of 16 letters pack to 1 byte each, and 256 to about 11. A long list also leaves little room for single bytes, so strings that aren't on it can double.
 
 ## The format
 A byte from 0 to 254 stands for the table's fragment at that position, which has 1 to 16 bytes. The byte 255 is an escape, and the next byte stands for itself. Of two encodings that are as short, `pack` takes the one with the longer fragment where they first differ, and then the one with the lower code. src/saved.stet describes a saved table, and src/saved_column.stet a saved column.
@@ -116,7 +120,8 @@ For packing:
 
 For learning, both by `Table.learn` and by `Column.of`, where all of the column's strings count as samples. These sizes leave out the table itself.
 - A learned table doesn't make its own samples larger in total, unless they use all 256 byte values, which UTF-8 text never does. Then they grow by at most one byte for each use of the rarest value. This holds because learning measures its tables, and falls back on one of single bytes.
-- Up to 255 different samples of 1 to 16 bytes, each given at least twice, pack to exactly one byte each, with or without empty samples. With strays, the total keeps to the bound in "Fixed lists of values", but only within the limit that's given there.
+- Up to 255 different samples of 1 to 16 bytes, each given at least twice, pack to exactly one byte each, with or without empty samples.
+- The total keeps to both bounds in "Fixed lists of values": the one on common samples, for every N, and the one on repeated samples. Each holds only within the limit that's given there.
 
 For columns:
 - Each position gives back exactly the string that was put there, whatever has since been added, relearned, saved or loaded.
@@ -143,7 +148,7 @@ Apart from fixed lists, no proof says that learning makes anything smaller. It's
 - That what `pack` returns holds little more memory than its bytes. No claim sees a list's spare room.
 - That a column of those kinds packs to at most a tenth more than with 2,000 random samples, whether it's sorted, shuffled or two kinds in alternation. It was within about 3% in what was tried.
 - That the same list gives the same column.
-- A column's memory and speed, and that a search doesn't hold it unpacked.
+- A column's memory and speed, that columns share their table's index, and that a search doesn't hold a column unpacked.
 - Which failure a call reports, and its message.
 
 `stet prove --thorough` checks the proofs, and `stet test --thorough --scripts` runs all of the tests.
@@ -158,7 +163,7 @@ Apart from fixed lists, no proof says that learning makes anything smaller. It's
 | 8,900 URLs | 49 | 2.3 | 1.0 | 90 MB/s | 1,150 MB/s |
 | 100,000 file paths | 77 | 3.5 | 1.2 | 90 MB/s | 1,450 MB/s |
 
-Learning took 40 to 100 ms, and it reads every sample up to 38 times. While it runs, it also keeps a count for each different sample of up to 16 bytes. In memory, a table has an index of a few hundred KB, and at most about 3 MB, so load it once and keep it.
+Learning took 40 to 100 ms, and it reads every sample up to 41 times. While it runs, it may also keep a count for each different sample. In memory, a table has an index of a few hundred KB, and at most about 3 MB, so load it once and keep it. Its copies share that index, which is why a `const` can't hold a table or a column. Keep the saved bytes there instead.
 
 test/large_column.stet times a column of a million 50-byte URLs. Making it takes about 1.2 s, or 2.2 s with random bytes, and relearning about the same. Loading takes 0.4 s, reading every string 30 ms, and either search under 10 ms. Reading every string packed takes 20 ms, and adding those to another column 0.5 s. The rounds of learning read only about 256 KB of a column, picked from all over it.
 

@@ -50,7 +50,8 @@ fn Table.build(take fragments: Fragments) -> Table {
 
 // Learns a table from strings like those that it will pack. A few thousand are plenty, and the
 // time that it takes grows with their total size. Their order doesn't matter. If they're up to 255
-// different strings of 1 to 16 bytes, each given at least twice, each packs to one byte.
+// different strings of 1 to 16 bytes, each given at least twice, each packs to one byte. README.md
+// gives the bounds for lists with longer values or with strays.
 pub fn Table.learn(samples: [[u8]]) -> Table {
   claim never panics
   claim terminates

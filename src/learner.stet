@@ -77,7 +77,7 @@ pub fn learn_for_column(strings: [[u8]]) -> Fragments {
   or_fixed_list(best, best_size, strings)
 }
 
-// Returns the table that was grown, unless a fixed list's table is sure to beat it.
+// Returns the table that was grown, unless a table of a fixed list is sure to beat it.
 fn or_fixed_list(take grown: Fragments, grown_size: Total, samples: [[u8]]) -> Fragments {
   proved require grown_size == packed_total(grown, samples)
   claim never panics
