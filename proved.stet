@@ -68,10 +68,9 @@ pub proof fn each_value_of_a_fixed_list_takes_one_byte(samples: [[u8]]) {
   if Table.learn(samples) returns table { learner.no_value_can_take_more(table.fragments, samples) }
 }
 
-pub proof fn common_samples_take_a_byte_for_each_piece(samples: [[u8]], times: Int) {
-  require times >= 2, common.pieces_needed(samples, times) <= 255
+pub proof fn common_samples_take_a_byte_for_each_piece(samples: [[u8]]) {
   claim if Table.learn(samples) returns table {
-    samples.sum(sample => table.pack(sample).size) <= common.promised_size(samples, times)
+    common.is_within_bound(samples.sum(sample => table.pack(sample).size), samples)
   }
 }
 
@@ -132,10 +131,9 @@ pub proof fn a_column_learns_a_fixed_list_whole(strings: [[u8]]) {
   }
 }
 
-pub proof fn a_column_learns_its_common_strings(strings: [[u8]], times: Int) {
-  require times >= 2, common.pieces_needed(strings, times) <= 255
+pub proof fn a_column_learns_its_common_strings(strings: [[u8]]) {
   claim if Column.of(strings) returns column {
-    column.packed_total() <= common.promised_size(strings, times)
+    common.is_within_bound(column.packed_total(), strings)
   }
 }
 

@@ -133,7 +133,7 @@ spec fn is_common(samples: [[u8]], sample: [u8], times: Int) -> Bool {
 }
 
 // The pieces of the different samples that are given at least this many times.
-pub spec fn pieces_needed(samples: [[u8]], times: Int) -> Int {
+spec fn pieces_needed(samples: [[u8]], times: Int) -> Int {
   different = SpecSet.of(samples.filter(sample => is_common(samples, sample, times)))
   different.keys().sum(sample => piece_count(sample))
 }
