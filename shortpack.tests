@@ -7,6 +7,11 @@ test "a table holds up to 255 fragments of 1 to 16 bytes" {
   expect Table.of(List.filled(256, "a".bytes)) fails :too_many(256)
 }
 
+test "too many fragments are reported before a bad size, and then the first bad size is" {
+  expect Table.of(["".bytes] + List.filled(255, "a".bytes)) fails :too_many(256)
+  expect Table.of(["a", "0123456789abcdefg", ""]) fails :bad_size(1)
+}
+
 test "codes unpack to their fragments, and an escape to the byte after it" {
   table = Table.of(["www.", "0123456789abcdef"])
   expect table.unpack([]).is_empty()

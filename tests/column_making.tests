@@ -72,3 +72,12 @@ test "a column of no strings finds nothing, and takes any string later" {
   expect_holds(column, strings)
   expect_holds(Column.load(column.save()), strings)
 }
+
+test "a column of empty strings counts and finds them, and has nothing to learn" {
+  var column = Column.of(["", "", ""])
+  expect column.count() == 3 and column.packed_total() == 0
+  expect column.table.fragments.is_empty()
+  expect column.find_equal("") == [0, 1, 2] and column.find_starting_with("a").is_empty()
+  expect not column.relearn()
+  expect column.save().size == 22
+}

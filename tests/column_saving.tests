@@ -63,6 +63,11 @@ test "a column that's cut short or has a byte added is refused, even if its chec
   }
 }
 
+test "a version is only reported of bytes that are long enough to be a column" {
+  expect Column.load(concat(["SPC", [2], List.filled(14, u8(0))])) fails :damaged
+  expect Column.load(concat(["SPC", [2], List.filled(15, u8(0))])) fails :unknown_version(2)
+}
+
 test "a saved column isn't a table, and a saved table isn't a column" {
   column = small_column()
   expect Table.load(column.save()) fails :not_a_table
@@ -117,6 +122,19 @@ test "a short string's size is saved in one byte, and another's in at most eight
   allowed_each = size + if size < 128 { 1 } else { 8 }
   expect saved.size <= column.table.save().size + 40 * allowed_each + 32
   expect_holds(Column.load(saved), List.filled(40, text[..]))
+}
+
+// A saved column of one string that packs to this many bytes. Its record starts at offset 17.
+fn saved_run(size: Size) -> List<u8> {
+  var column = Column.new(Table.of(["a"]))
+  column.add("a".repeat(size))
+  column.save()
+}
+
+test "a string's saved size takes eight bytes from 255 up" {
+  expect saved_run(254).size == 276 and saved_run(254)[17] == 254
+  expect saved_run(255).size == 284 and saved_run(255)[17..25] == [255, 255, 0, 0, 0, 0, 0, 0]
+  expect saved_run(256).size == 285 and saved_run(256)[17..25] == [255, 0, 1, 0, 0, 0, 0, 0]
 }
 
 test "each reason for refusing a column says what's wrong" {

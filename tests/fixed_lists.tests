@@ -157,6 +157,26 @@ test "85 UUIDs fill the table, and 86 still round trip and don't grow" {
   expect_total_at_most(given(uuids, 2), 6192)
 }
 
+// The last 255 words are each given at least 47 times, and the other 45 are allowed to double.
+test "of 300 words that are each given more often than the last, the commonest get the codes" {
+  set_time_limit(120s)
+  words = draw_words(1, 300, 16)
+  samples = List.filled_by(300, at => given([words[at]], at + 2)).flatten()
+  expect samples.size == 45_450
+  expect_total_at_most(samples, 78_930)
+}
+
+test "one string of 255 pieces that's given twice fills the table" {
+  set_time_limit(120s)
+  var rng = random.new(1)
+  samples = given([rng.bytes(4080)], 2)
+  table = learned_from(samples)
+  expect packed_total(table, samples) == 510 and table.save().size == 4344
+
+  column = column_of(samples)
+  expect column.packed_total() == 510 and column.table.save().size == 4344
+}
+
 // The least that README.md's rule for common samples promises, with N from 2 to 7.
 fn common_total(samples: [List<u8>]) -> Int {
   var counts = Map<List<u8>, Int>()

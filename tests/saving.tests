@@ -21,6 +21,13 @@ test "a loaded table packs and unpacks as the original does" (
   expect loaded.unpack(table.pack(text)) == text
 }
 
+test "a fragment that's there twice keeps both of its codes, and packs to the lower" {
+  loaded = Table.load(Table.of(["ab", "c", "ab"]).save())
+  expect loaded.fragments.map(fragment => fragment.utf8_lossy()) == ["ab", "c", "ab"]
+  expect loaded.unpack([2, 1, 0]) == "abcab".bytes
+  expect loaded.pack("abcab") == [0, 1, 0]
+}
+
 test "the smallest and the largest table" {
   expect Table.load(Table.of([]).save()).fragments.is_empty()
 
@@ -45,6 +52,11 @@ test "a table that's cut short or has more after it is refused" {
   for size in 0..3 { expect Table.load(version_1[..size]) fails :not_a_table }
   for size in 3..version_1.size { expect Table.load(version_1[..size]) fails :damaged }
   expect Table.load(concat([version_1, [0]])) fails :damaged
+}
+
+test "a version is only reported of bytes that are long enough to be a table" {
+  expect Table.load(concat(["SPK", [2, 0, 0, 0, 0]])) fails :damaged
+  expect Table.load(concat(["SPK", [2, 0, 0, 0, 0, 0]])) fails :unknown_version(2)
 }
 
 // `body` is the count and the fragments.
