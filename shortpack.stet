@@ -7,6 +7,7 @@ part src/column, src/proofs/column
 import ./src/common
 import ./src/format { max_fragment_size, max_fragments }
 import ./src/learner
+import ./src/limits { max_list_size }
 import ./src/packer { Packer }
 import ./src/records { Records }
 import ./src/repeats

@@ -24,7 +24,7 @@ pub type Column {
   claim @packed.items == @strings.map(text => format.encoding(@table.fragments, text))
 
   // Each string was once a real list, though this one has no limit.
-  claim every text in @strings { text.size <= 1 << 48 }
+  claim every text in @strings { text.size <= max_list_size }
 
 // Starts an empty column that packs with this table. It shares the table's index, so it's cheap.
 pub fn Column.new(take table: Table) -> Column {

@@ -7,6 +7,7 @@
 part proofs/common
 
 import ./format { Fragment, Fragments, encoding, max_fragment_size, max_fragments }
+import ./limits { Total, max_list_size }
 
 // How many times each different sample is given.
 type Counts = Map<[u8], Int>
@@ -16,7 +17,7 @@ type Tally = MapEntry<[u8], Int>
 pub data Pieces { fragments: Fragments, times: Int }
 
 // Returns the common samples' pieces, unless a packed total of `total` keeps to the bound already.
-pub fn pieces_to_beat(samples: [[u8]], total: i128) -> Pieces? {
+pub fn pieces_to_beat(samples: [[u8]], total: Total) -> Pieces? {
   claim never panics
   claim if result is some(pieces) {
     covers(pieces.fragments, samples, pieces.times)
@@ -31,7 +32,7 @@ pub fn pieces_to_beat(samples: [[u8]], total: i128) -> Pieces? {
   times = keep_common(edit common)
   proof fewest_times_promise_most(counts, samples, times)
 
-  var promised: i128 = 0
+  var promised: Total = 0
   for at, sample in samples {
     invariant promised == samples[..at].sum(each => allowance(samples, each, times))
 
@@ -44,7 +45,7 @@ pub fn pieces_to_beat(samples: [[u8]], total: i128) -> Pieces? {
 
 // Counting millions of different samples takes time and memory. All but a table's worth of them are
 // allowed to double, so this returns none as soon as they alone would allow `total`.
-fn count_each(samples: [[u8]], total: i128) -> Counts? {
+fn count_each(samples: [[u8]], total: Total) -> Counts? {
   claim never panics
   claim if result is some(counts) {
     are_counts(counts, samples)
@@ -52,11 +53,11 @@ fn count_each(samples: [[u8]], total: i128) -> Counts? {
     is_within_bound(total, samples)
   }
 
-  var counts = Counts(), different_size: i128 = 0
+  var counts = Counts(), different_size: Total = 0
   for at, sample in samples {
     invariant are_counts(counts, samples[..at])
     invariant different_size == counts.entry_list().sum(tally => tally.key.size)
-    invariant 0 <= different_size <= at * (1 << 48) and counts.size <= at
+    invariant 0 <= different_size <= at * max_list_size and counts.size <= at
 
     edit count = counts.get_or_insert(sample, 0)
     count += 1
@@ -73,7 +74,7 @@ fn count_each(samples: [[u8]], total: i128) -> Counts? {
 // Keeps the common samples, for the fewest times from 2 up with which their pieces fit in a table,
 // and returns those times.
 fn keep_common(edit tallies: List<Tally>) -> Int {
-  proved require every tally in tallies { tally.value <= 1 << 48 }
+  proved require every tally in tallies { tally.value <= max_list_size }
   claim never panics
   claim tallies == given_at_least(old tallies, result) and pieces_of(tallies) <= max_fragments
   claim every fewer in 2..result {
@@ -83,14 +84,14 @@ fn keep_common(edit tallies: List<Tally>) -> Int {
   // A sample stays for fewer passes than its count, so they cost no more than the counting did.
   var times = 2
   tallies.retain(tally => tally.value >= times)
-  while tallies.sum(tally => i128(pieces_in(tally.key))) > max_fragments {
-    decreases (1 << 48) + 1 - times
+  while tallies.sum(tally => Total(pieces_in(tally.key))) > max_fragments {
+    decreases max_list_size + 1 - times
     invariant times >= 2 and tallies == given_at_least(old tallies, times)
     invariant every fewer in 2..times {
       pieces_of(given_at_least(old tallies, fewer)) > max_fragments
     }
 
-    prove tallies.size > 0 and times <= tallies[0].value <= 1 << 48
+    prove tallies.size > 0 and times <= tallies[0].value <= max_list_size
     proof one_more_time(old tallies, times)
     times += 1
     tallies.retain(tally => tally.value >= times)

@@ -14,6 +14,7 @@ import ./common
 import ./format {
   Fragment, Fragments, encoding, escape, is_packed, max_fragment_size, max_fragments,
 }
+import ./limits { Total, max_list_size, max_total }
 import ./packer { Packer }
 import ./repeats
 import ./sampler
@@ -33,13 +34,6 @@ const literal = 256
 const piece_count = 512
 
 type Piece = Int where 0 <= it < piece_count
-
-// Samples can share their memory, so an Int might not hold a total over all of them.
-type Total = i128
-
-// A list holds up to 2^48 items, and that goes for both the samples and each one's packed bytes.
-const max_list_size = 1 << 48
-const max_total: Total = max_list_size * max_list_size
 
 pub fn learn(samples: [[u8]]) -> Fragments {
   claim never panics

@@ -5,6 +5,8 @@
 
 part proofs/records
 
+import ./limits { max_list_size }
+
 const long_mark = 255
 const long_header_size = 8
 

@@ -7,10 +7,11 @@
 part proofs/repeats
 
 import ./format { Fragment, Fragments, encoding, max_fragment_size, max_fragments }
+import ./limits { Total, max_list_size }
 
 // `fragments` has each repeated sample and each byte of the strays. Any table that has them all
 // packs the samples to `max_packed_size` or less.
-pub data FixedList { fragments: Fragments, max_packed_size: i128 }
+pub data FixedList { fragments: Fragments, max_packed_size: Total }
 
 // Returns none if the fragments wouldn't fit in a table.
 pub fn fixed_list(samples: [[u8]]) -> FixedList? {
@@ -20,11 +21,11 @@ pub fn fixed_list(samples: [[u8]]) -> FixedList? {
     covers(list.fragments, samples) and list.max_packed_size == promised_size(samples)
   }
 
-  var sightings = Map<[u8], Int>(), stray_bytes = [false; 256], max_packed_size: i128 = 0
+  var sightings = Map<[u8], Int>(), stray_bytes = [false; 256], max_packed_size: Total = 0
   var needed = Set<Fragment>()
   for at, sample in samples {
     // The short samples so far are counted, and the others' bytes and sizes are noted.
-    invariant are_sightings(sightings, samples[..at]) and 0 <= max_packed_size <= at * (1 << 48)
+    invariant are_sightings(sightings, samples[..at]) and 0 <= max_packed_size <= at * max_list_size
     invariant are_long_strays(stray_bytes, max_packed_size, samples[..at])
     invariant are_repeated(needed, samples[..at])
 

@@ -1,8 +1,10 @@
 // Picks the samples that a column's table is grown from.
 
 import random
+import ./limits { Total }
 
-// The rounds read their samples up to 38 times, so they get about this many bytes.
+// Growing a table reads its samples up to 36 times, once in each of the 32 rounds and four times
+// around them. So it gets about this many bytes.
 const budget = 256 * 1024
 
 // A long string is picked a part at a time, so that it has its share and can't take all the time.
@@ -18,19 +20,18 @@ pub fn draw(strings: [[u8]]) -> List<[u8]> {
   var rng = random.new(0), samples = List<[u8]>()
   for text in strings {
     for part in text.chunks(part_size) {
-      if total <= budget or i128(rng.next()) % total < budget { samples.push(part) }
+      if total <= budget or Total(rng.next()) % total < budget { samples.push(part) }
     }
   }
 
   samples
 }
 
-// Strings can share their memory, so an Int might not hold this.
-pub fn total_size(strings: [[u8]]) -> i128 {
+pub fn total_size(strings: [[u8]]) -> Total {
   claim never panics
   claim result == strings.sum(text => text.size)
 
-  var total: i128 = 0
+  var total: Total = 0
   for text in strings { total += text.size }
   total
 }

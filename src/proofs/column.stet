@@ -3,7 +3,7 @@
 part of shortpack
 
 proof fn first_string(fragments: Fragments, strings: [List<u8>], bytes: [u8]) {
-  require bytes == records_of(fragments, strings), 0 < bytes.size <= 1 << 48
+  require bytes == records_of(fragments, strings), 0 < bytes.size <= max_list_size
   claim strings.size > 0
   claim records.cut(bytes) is some((first, rest))
     and format.is_packed(fragments, first)

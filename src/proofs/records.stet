@@ -26,7 +26,7 @@ proof fn first_record(items: [List<u8>]) {
 }
 
 pub proof fn cut_finds_the_first(items: [List<u8>], bytes: [u8]) {
-  require items.size > 0, bytes == listed(items), bytes.size <= 1 << 48
+  require items.size > 0, bytes == listed(items), bytes.size <= max_list_size
   claim cut(bytes) is some((item, rest)) and item == items[0] and rest == listed(items[1..])
 
   first_record(items)
