@@ -2,10 +2,8 @@
 // This file has no "pub module" line, so users can't import it.
 
 import ./shortpack { Column, Table }
-import ./src/common
+import ./src/bounds
 import ./src/format
-import ./src/learner
-import ./src/repeats
 import ./src/saved
 
 pub proof fn any_string_round_trips(table: Table, text: [u8]) {
@@ -34,23 +32,75 @@ pub proof fn only_bytes_without_a_code_add_to_a_string(table: Table, text: [u8])
   format.only_bytes_without_a_code_grow(table.fragments, text)
 }
 
-// This covers any samples of text, since UTF-8 never has the byte 255.
+pub proof fn equal_just_when_originals_are(table: Table, one: [u8], other: [u8]) {
+  claim (table.pack(one) == table.pack(other)) == (one == other)
+
+  format.encoding_unpacks(table.fragments, one)
+  format.encoding_unpacks(table.fragments, other)
+}
+
+// Learning keeps to the three bounds in src/bounds.stet. Each is stated for a table, and then for a
+// column.
+
+pub proof fn a_table_keeps_the_growth_bound(samples: [[u8]]) {
+  claim if Table.learn(samples) returns table {
+    bounds.is_within_growth_bound(samples.sum(sample => table.pack(sample).size), samples)
+  }
+}
+
+pub proof fn a_column_keeps_the_growth_bound(strings: [[u8]]) {
+  claim if Column.of(strings) returns column {
+    bounds.is_within_growth_bound(column.packed_total(), strings)
+  }
+}
+
+pub proof fn a_table_keeps_the_whole_value_bound(samples: [[u8]]) {
+  require bounds.codes_needed(samples) <= 255
+  claim if Table.learn(samples) returns table {
+    samples.sum(sample => table.pack(sample).size) <= bounds.whole_value_bound(samples)
+  }
+}
+
+pub proof fn a_column_keeps_the_whole_value_bound(strings: [[u8]]) {
+  require bounds.codes_needed(strings) <= 255
+  claim if Column.of(strings) returns column {
+    column.packed_total() <= bounds.whole_value_bound(strings)
+  }
+}
+
+pub proof fn a_table_keeps_the_piece_bound(samples: [[u8]]) {
+  claim if Table.learn(samples) returns table {
+    bounds.is_within_piece_bound(samples.sum(sample => table.pack(sample).size), samples)
+  }
+}
+
+pub proof fn a_column_keeps_the_piece_bound(strings: [[u8]]) {
+  claim if Column.of(strings) returns column {
+    bounds.is_within_piece_bound(column.packed_total(), strings)
+  }
+}
+
+// This and the next follow from the growth bound. They cover any samples of text, since UTF-8 never
+// has the byte 255.
 pub proof fn samples_that_lack_a_byte_never_grow(samples: [[u8]], missing: u8) {
   require every sample in samples { not sample.has(missing) }
   claim if Table.learn(samples) returns table {
     samples.sum(sample => table.pack(sample).size) <= samples.sum(sample => sample.size)
   }
 
-  prove learner.uses(samples, missing) == 0
+  prove bounds.uses(samples, missing) == 0
 }
 
-pub proof fn strays_cost_no_more_than_their_size(samples: [[u8]]) {
-  require repeats.codes_needed(samples) <= 255
-  claim if Table.learn(samples) returns table {
-    samples.sum(sample => table.pack(sample).size) <= repeats.promised_size(samples)
+pub proof fn a_column_that_lacks_a_byte_never_grows(strings: [[u8]], missing: u8) {
+  require every text in strings { not text.has(missing) }
+  claim if Column.of(strings) returns column {
+    column.packed_total() <= strings.sum(text => text.size)
   }
+
+  prove bounds.uses(strings, missing) == 0
 }
 
+// This follows from the whole-value bound.
 pub proof fn each_value_of_a_fixed_list_takes_one_byte(samples: [[u8]]) {
   spec values = samples.filter(sample => sample.size > 0)
 
@@ -63,22 +113,9 @@ pub proof fn each_value_of_a_fixed_list_takes_one_byte(samples: [[u8]]) {
     every value in values { table.pack(value).size == 1 }
   }
 
-  prove samples.filter(sample => repeats.is_repeated(samples, sample)) == values
-  prove repeats.codes_needed(samples) <= 255
-  if Table.learn(samples) returns table { learner.no_value_can_take_more(table.fragments, samples) }
-}
-
-pub proof fn common_samples_take_a_byte_for_each_piece(samples: [[u8]]) {
-  claim if Table.learn(samples) returns table {
-    common.is_within_bound(samples.sum(sample => table.pack(sample).size), samples)
-  }
-}
-
-pub proof fn equal_just_when_originals_are(table: Table, one: [u8], other: [u8]) {
-  claim (table.pack(one) == table.pack(other)) == (one == other)
-
-  format.encoding_unpacks(table.fragments, one)
-  format.encoding_unpacks(table.fragments, other)
+  prove samples.filter(sample => bounds.is_repeated(samples, sample)) == values
+  prove bounds.codes_needed(samples) <= 255
+  if Table.learn(samples) returns table { bounds.no_value_can_take_more(table.fragments, samples) }
 }
 
 pub proof fn saving_changes_nothing(table: Table, text: [u8]) {
@@ -112,28 +149,6 @@ pub proof fn bytes_after_a_table_are_refused(table: Table, bytes: [u8]) {
 
   if Table.load(bytes) returns loaded {
     saved.none_starts_another(table.save(), table.fragments, bytes, loaded.fragments)
-  }
-}
-
-pub proof fn a_column_that_lacks_a_byte_never_grows(strings: [[u8]], missing: u8) {
-  require every text in strings { not text.has(missing) }
-  claim if Column.of(strings) returns column {
-    column.packed_total() <= strings.sum(text => text.size)
-  }
-
-  prove learner.uses(strings, missing) == 0
-}
-
-pub proof fn a_column_learns_a_fixed_list_whole(strings: [[u8]]) {
-  require repeats.codes_needed(strings) <= 255
-  claim if Column.of(strings) returns column {
-    column.packed_total() <= repeats.promised_size(strings)
-  }
-}
-
-pub proof fn a_column_learns_its_common_strings(strings: [[u8]]) {
-  claim if Column.of(strings) returns column {
-    common.is_within_bound(column.packed_total(), strings)
   }
 }
 

@@ -4,13 +4,12 @@ pub module
 
 part src/column, src/proofs/column
 
-import ./src/common
+import ./src/bounds
 import ./src/format { max_fragment_size, max_fragments }
 import ./src/learner
 import ./src/limits { max_list_size }
 import ./src/packer { Packer }
 import ./src/records { Records }
-import ./src/repeats
 import ./src/saved
 import ./src/saved_column
 import ./src/unpacker { Unpacker }
@@ -56,15 +55,7 @@ fn Table.build(take fragments: Fragments) -> Table {
 pub fn Table.learn(samples: [[u8]]) -> Table {
   claim never panics
   claim terminates
-  claim every byte: u8 {
-    learner.grows_by_at_most_uses_of(result.fragments, samples, byte)
-  }
-
-  claim if repeats.codes_needed(samples) <= 255 {
-    learner.packed_total(result.fragments, samples) <= repeats.promised_size(samples)
-  }
-
-  claim common.is_within_bound(learner.packed_total(result.fragments, samples), samples)
+  claim bounds.are_kept(result.fragments, samples)
 
   Table.build(learner.learn(samples))
 }

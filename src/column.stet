@@ -41,15 +41,7 @@ pub fn Column.of(strings: [[u8]]) -> Column {
   claim never panics
   claim terminates
   claim result.strings == strings
-  claim every byte: u8 {
-    learner.grows_by_at_most_uses_of(result.table.fragments, strings, byte)
-  }
-
-  claim if repeats.codes_needed(strings) <= 255 {
-    learner.packed_total(result.table.fragments, strings) <= repeats.promised_size(strings)
-  }
-
-  claim common.is_within_bound(learner.packed_total(result.table.fragments, strings), strings)
+  claim bounds.are_kept(result.table.fragments, strings)
 
   var column = Column(Table.build(learner.learn_for_column(strings)))
   for text in strings { column.add(text) }

@@ -6,6 +6,9 @@
 
 part proofs/common
 
+import ./bounds {
+  is_common, is_within_piece_bound, piece_allowance, piece_bound, piece_count, pieces_needed,
+}
 import ./format { Fragment, Fragments, encoding, max_fragment_size, max_fragments }
 import ./limits { Total, max_list_size }
 
@@ -21,10 +24,10 @@ pub fn pieces_to_beat(samples: [[u8]], total: Total) -> Pieces? {
   claim never panics
   claim if result is some(pieces) {
     covers(pieces.fragments, samples, pieces.times)
-      and promised_size(samples, pieces.times) < total
-      and is_within_bound(promised_size(samples, pieces.times), samples)
+      and piece_bound(samples, pieces.times) < total
+      and is_within_piece_bound(piece_bound(samples, pieces.times), samples)
   } else {
-    is_within_bound(total, samples)
+    is_within_piece_bound(total, samples)
   }
 
   counts = try count_each(samples, total)
@@ -34,7 +37,7 @@ pub fn pieces_to_beat(samples: [[u8]], total: Total) -> Pieces? {
 
   var promised: Total = 0
   for at, sample in samples {
-    invariant promised == samples[..at].sum(each => allowance(samples, each, times))
+    invariant promised == samples[..at].sum(each => piece_allowance(samples, each, times))
 
     promised += if counts[sample] >= times { pieces_in(sample) } else { 2 * sample.size }
   }
@@ -50,7 +53,7 @@ fn count_each(samples: [[u8]], total: Total) -> Counts? {
   claim if result is some(counts) {
     are_counts(counts, samples)
   } else {
-    is_within_bound(total, samples)
+    is_within_piece_bound(total, samples)
   }
 
   var counts = Counts(), different_size: Total = 0
@@ -125,38 +128,7 @@ fn cut_up(common: [Tally]) -> Fragments {
 
 fn pieces_in(sample: [u8]) -> Int { sample.size.ceil_div(max_fragment_size) }
 
-// The rest of this file defines terms for the claims, with README.md's own numbers.
-
-spec fn piece_count(sample: [u8]) -> Int { (sample.size + 15) / 16 }
-
-spec fn is_common(samples: [[u8]], sample: [u8], times: Int) -> Bool {
-  samples.count(each => each == sample) >= times
-}
-
-// The pieces of the different samples that are given at least this many times.
-spec fn pieces_needed(samples: [[u8]], times: Int) -> Int {
-  different = SpecSet.of(samples.filter(sample => is_common(samples, sample, times)))
-  different.keys().sum(sample => piece_count(sample))
-}
-
-// One byte for each piece of a common sample, each time that it's given, plus twice the size of the
-// others.
-pub spec fn promised_size(samples: [[u8]], times: Int) -> Int {
-  samples.sum(sample => allowance(samples, sample, times))
-}
-
-spec fn allowance(samples: [[u8]], sample: [u8], times: Int) -> Int {
-  if is_common(samples, sample, times) { piece_count(sample) } else { 2 * sample.size }
-}
-
-// Whether a packed total is as promised, for every number of times whose common samples fit.
-pub spec fn is_within_bound(total: Int, samples: [[u8]]) -> Bool {
-  every times: Int {
-    if times >= 2 and pieces_needed(samples, times) <= 255 {
-      total <= promised_size(samples, times)
-    }
-  }
-}
+// The rest of this file defines a term for the claims.
 
 // Whether a table has each piece of each common sample.
 pub spec fn covers(fragments: Fragments, samples: [[u8]], times: Int) -> Bool {

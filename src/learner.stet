@@ -10,6 +10,7 @@
 part proofs/learner
 
 import sorted
+import ./bounds { is_within_growth_bound, packed_total, uses }
 import ./common
 import ./format {
   Fragment, Fragments, encoding, escape, is_packed, max_fragment_size, max_fragments,
@@ -37,12 +38,7 @@ type Piece = Int where 0 <= it < piece_count
 
 pub fn learn(samples: [[u8]]) -> Fragments {
   claim never panics
-  claim every byte: u8 { grows_by_at_most_uses_of(result, samples, byte) }
-  claim if repeats.codes_needed(samples) <= 255 {
-    packed_total(result, samples) <= repeats.promised_size(samples)
-  }
-
-  claim common.is_within_bound(packed_total(result, samples), samples)
+  claim bounds.are_kept(result, samples)
 
   (grown, grown_size) = grow(samples)
   or_fixed_list(grown, grown_size, samples)
@@ -51,12 +47,7 @@ pub fn learn(samples: [[u8]]) -> Fragments {
 // Like `learn`, and with the same promises, but the rounds only read some of the strings.
 pub fn learn_for_column(strings: [[u8]]) -> Fragments {
   claim never panics
-  claim every byte: u8 { grows_by_at_most_uses_of(result, strings, byte) }
-  claim if repeats.codes_needed(strings) <= 255 {
-    packed_total(result, strings) <= repeats.promised_size(strings)
-  }
-
-  claim common.is_within_bound(packed_total(result, strings), strings)
+  claim bounds.are_kept(result, strings)
 
   (sampled, _) = grow(sampler.draw(strings))
   var best: Fragments = sampled + spare_bytes(sampled, strings), best_size = measure(best, strings)
@@ -74,13 +65,10 @@ pub fn learn_for_column(strings: [[u8]]) -> Fragments {
 // Returns the table that was grown, unless a table of a fixed list is sure to beat it.
 fn or_fixed_list(take grown: Fragments, grown_size: Total, samples: [[u8]]) -> Fragments {
   proved require grown_size == packed_total(grown, samples)
+  proved require is_within_growth_bound(grown_size, samples)
   claim never panics
   claim packed_total(result, samples) <= grown_size
-  claim if repeats.codes_needed(samples) <= 255 {
-    packed_total(result, samples) <= repeats.promised_size(samples)
-  }
-
-  claim common.is_within_bound(packed_total(result, samples), samples)
+  claim bounds.are_kept(result, samples)
 
   // A list's table isn't measured, since its index can take a third as long as all the rounds.
   var best = grown, max_size = grown_size
@@ -121,14 +109,14 @@ fn spare_bytes(fragments: Fragments, samples: [[u8]]) -> List<Fragment> {
 fn grow(samples: [[u8]]) -> (Fragments, Total) {
   claim never panics
   claim result.1 == packed_total(result.0, samples)
-  claim every byte: u8 { grows_by_at_most_uses_of(result.0, samples, byte) }
+  claim is_within_growth_bound(packed_total(result.0, samples), samples)
 
   var best = commonest_bytes(samples), best_size = measure(best, samples), tidied = best
   var survey = Survey([], samples)
   for round in 0..rounds {
     // The best table's size was measured, and it's no worse than the single bytes that it replaced.
     invariant best_size == packed_total(best, samples)
-    invariant every byte: u8 { grows_by_at_most_uses_of(best, samples, byte) }
+    invariant is_within_growth_bound(packed_total(best, samples), samples)
 
     next = survey.next_table(joins_in(round))
     if next == survey.fragments { break }
@@ -152,7 +140,7 @@ fn joins_in(round: Int) -> Size {
 // The table to beat. It has each of the samples' bytes, or all but the rarest if there are 256.
 fn commonest_bytes(samples: [[u8]]) -> Fragments {
   claim never panics
-  claim every byte: u8 { grows_by_at_most_uses_of(result, samples, byte) }
+  claim is_within_growth_bound(packed_total(result, samples), samples)
 
   counts = byte_counts(samples)
   rarest = counts.find_min_by(count => count) else never
@@ -378,19 +366,4 @@ fn Survey.single_bytes(self) -> List<Candidate> {
   }
 
   savings.map((byte, saving) => Candidate { fragment: [byte], saving })
-}
-
-// The rest of this file defines terms for the claims.
-
-pub spec fn packed_total(fragments: Fragments, samples: [[u8]]) -> Int {
-  samples.sum(sample => encoding(fragments, sample).size)
-}
-
-// How many times a byte is in the samples.
-pub spec fn uses(samples: [[u8]], byte: u8) -> Int {
-  samples.sum(sample => sample.count(each => each == byte))
-}
-
-pub spec fn grows_by_at_most_uses_of(fragments: Fragments, samples: [[u8]], byte: u8) -> Bool {
-  packed_total(fragments, samples) <= samples.sum(sample => sample.size) + uses(samples, byte)
 }

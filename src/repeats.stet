@@ -6,6 +6,10 @@
 
 part proofs/repeats
 
+import ./bounds {
+  codes_needed, is_repeated, is_stray_byte, stray_bytes_below, whole_value_allowance,
+  whole_value_bound,
+}
 import ./format { Fragment, Fragments, encoding, max_fragment_size, max_fragments }
 import ./limits { Total, max_list_size }
 
@@ -18,7 +22,7 @@ pub fn fixed_list(samples: [[u8]]) -> FixedList? {
   claim never panics
   claim if codes_needed(samples) <= 255 { result is not none }
   claim if result is some(list) {
-    covers(list.fragments, samples) and list.max_packed_size == promised_size(samples)
+    covers(list.fragments, samples) and list.max_packed_size == whole_value_bound(samples)
   }
 
   var sightings = Map<[u8], Int>(), stray_bytes = [false; 256], max_packed_size: Total = 0
@@ -63,7 +67,7 @@ pub fn fixed_list(samples: [[u8]]) -> FixedList? {
     }
   }
 
-  prove max_packed_size == promised_size(samples)
+  prove max_packed_size == whole_value_bound(samples)
   spec repeated = needed
   for byte, is_stray in stray_bytes {
     // Each stray byte so far is added, and takes at most one more code.
@@ -90,36 +94,7 @@ fn mark(edit seen: [Bool; 256], sample: [u8]) {
   for byte in sample { seen[byte] = true }
 }
 
-// The rest of this file defines terms for the claims, with README.md's own numbers.
-
-pub spec fn is_repeated(samples: [[u8]], sample: [u8]) -> Bool {
-  1 <= sample.size <= 16 and samples.count(each => each == sample) >= 2
-}
-
-spec fn is_stray_byte(samples: [[u8]], byte: Int) -> Bool {
-  any sample in samples {
-    not is_repeated(samples, sample) and sample.any(each => each == byte)
-  }
-}
-
-// The number of different repeated samples, plus the number of different bytes in the strays.
-pub spec fn codes_needed(samples: [[u8]]) -> Int {
-  SpecSet.of(samples.filter(sample => is_repeated(samples, sample))).size()
-    + stray_bytes_below(samples, 256)
-}
-
-spec fn stray_bytes_below(samples: [[u8]], end: Int) -> Int {
-  range_list(0, end).count(byte => is_stray_byte(samples, byte))
-}
-
-// One byte for each repeated sample, each time that it's given, plus the size of the strays.
-pub spec fn promised_size(samples: [[u8]]) -> Int {
-  samples.sum(sample => allowance(samples, sample))
-}
-
-spec fn allowance(samples: [[u8]], sample: [u8]) -> Int {
-  if is_repeated(samples, sample) { 1 } else { sample.size }
-}
+// The rest of this file defines a term for the claims.
 
 // Whether a table has each repeated sample, and each byte of the strays.
 pub spec fn covers(fragments: Fragments, samples: [[u8]]) -> Bool {

@@ -27,10 +27,10 @@ spec fn pieces_of(tallies: [Tally]) -> Int { tallies.sum(tally => piece_count(ta
 
 pub proof fn covered_samples_keep_the_promise(fragments: Fragments, samples: [[u8]], times: Int) {
   require covers(fragments, samples, times)
-  claim samples.sum(sample => encoding(fragments, sample).size) <= promised_size(samples, times)
+  claim samples.sum(sample => encoding(fragments, sample).size) <= piece_bound(samples, times)
 
   prove every sample in samples {
-    encoding(fragments, sample).size <= allowance(samples, sample, times)
+    encoding(fragments, sample).size <= piece_allowance(samples, sample, times)
   } by {
     format.encoding_at_most_doubles(fragments, sample)
     if is_common(samples, sample, times) { each_piece_takes_a_byte(fragments, sample, 0) }
@@ -61,19 +61,19 @@ proof fn one_more_time(tallies: [Tally], times: Int) {
 proof fn fewest_times_promise_most(counts: Counts, samples: [[u8]], fewest: Int) {
   require are_counts(counts, samples)
   require every times in 2..fewest { pieces_of(given_at_least(counts.entry_list(), times)) > 255 }
-  claim is_within_bound(promised_size(samples, fewest), samples)
+  claim is_within_piece_bound(piece_bound(samples, fewest), samples)
 
   prove every times: Int {
     if times >= 2 and pieces_needed(samples, times) <= 255 {
-      promised_size(samples, fewest) <= promised_size(samples, times)
+      piece_bound(samples, fewest) <= piece_bound(samples, times)
     }
   } by {
     common = given_at_least(counts.entry_list(), times)
     no_more_than_are_needed(common, samples, times)
     sum_le(
       samples,
-      each => allowance(samples, each, fewest),
-      each => allowance(samples, each, times),
+      each => piece_allowance(samples, each, fewest),
+      each => piece_allowance(samples, each, times),
     )
   }
 }
@@ -83,20 +83,18 @@ proof fn fewest_times_promise_most(counts: Counts, samples: [[u8]], fewest: Int)
 proof fn most_may_double(counts: Counts, samples: [[u8]], total: Int) {
   require every sample, _ in counts { samples.has(sample) }
   require total <= 2 * (counts.entry_list().sum(tally => tally.key.size) - 255 * 16)
-  claim is_within_bound(total, samples)
+  claim is_within_piece_bound(total, samples)
 
   tallies = counts.entry_list()
   prove every times: Int {
-    if times >= 2 and pieces_needed(samples, times) <= 255 {
-      total <= promised_size(samples, times)
-    }
+    if times >= 2 and pieces_needed(samples, times) <= 255 { total <= piece_bound(samples, times) }
   } by {
     no_more_than_are_needed(
       tallies.filter(tally => is_common(samples, tally.key, times)),
       samples,
       times,
     )
-    sum_of_some(tallies, samples, each => allowance(samples, each, times))
+    sum_of_some(tallies, samples, each => piece_allowance(samples, each, times))
     size_is_allowed_or_cut(tallies, samples, times)
   }
 }
@@ -104,7 +102,7 @@ proof fn most_may_double(counts: Counts, samples: [[u8]], total: Int) {
 proof fn size_is_allowed_or_cut(tallies: [Tally], samples: [[u8]], times: Int) {
   decreases tallies.size
   claim 2 * tallies.sum(tally => tally.key.size)
-    <= tallies.sum(tally => allowance(samples, tally.key, times))
+    <= tallies.sum(tally => piece_allowance(samples, tally.key, times))
       + 32 * tallies
         .filter(tally => is_common(samples, tally.key, times))
         .sum(tally => piece_count(tally.key))

@@ -35,7 +35,8 @@ proof fn one_byte_left_out(fragments: Fragments, samples: [[u8]], left_out: u8) 
   }
 
   decreases samples.size
-  claim grows_by_at_most_uses_of(fragments, samples, left_out)
+  claim packed_total(fragments, samples)
+    <= samples.sum(sample => sample.size) + uses(samples, left_out)
 
   if samples.size > 0 {
     sample = samples[0]
@@ -48,15 +49,4 @@ proof fn one_byte_left_out(fragments: Fragments, samples: [[u8]], left_out: u8) 
     format.only_bytes_without_a_code_grow(fragments, sample)
     prove every byte in sample { sample.count(each => each == byte) > 0 }
   }
-}
-
-// Only an empty string packs to nothing, so if the others average a byte, each takes just that.
-pub proof fn no_value_can_take_more(fragments: Fragments, samples: [[u8]]) {
-  decreases samples.size
-  claim packed_total(fragments, samples) >= samples.sum(sample => min(sample.size, 1))
-  claim if packed_total(fragments, samples) <= samples.sum(sample => min(sample.size, 1)) {
-    every sample in samples { encoding(fragments, sample).size == min(sample.size, 1) }
-  }
-
-  if samples.size > 0 { no_value_can_take_more(fragments, samples[1..]) }
 }

@@ -28,15 +28,15 @@ spec fn are_repeated(found: Set<Fragment>, samples: [[u8]]) -> Bool {
 }
 
 spec fn allowance_so_far(samples: [[u8]], is_left: fn([u8]) -> Bool) -> Int {
-  samples.sum(sample => if is_left(sample) { 0 } else { allowance(samples, sample) })
+  samples.sum(sample => if is_left(sample) { 0 } else { whole_value_allowance(samples, sample) })
 }
 
 pub proof fn covered_samples_keep_the_promise(fragments: Fragments, samples: [[u8]]) {
   require covers(fragments, samples)
-  claim samples.sum(sample => encoding(fragments, sample).size) <= promised_size(samples)
+  claim samples.sum(sample => encoding(fragments, sample).size) <= whole_value_bound(samples)
 
   prove every sample in samples {
-    encoding(fragments, sample).size <= allowance(samples, sample)
+    encoding(fragments, sample).size <= whole_value_allowance(samples, sample)
   } by {
     format.only_bytes_without_a_code_grow(fragments, sample)
     if is_repeated(samples, sample) { format.a_fragment_takes_one_byte(fragments, sample) }
@@ -61,13 +61,13 @@ proof fn counting_one_value(samples: [[u8]], value: [u8], is_left: fn([u8]) -> B
   require is_left(value)
   claim allowance_so_far(samples, each => is_left(each) and each != value)
     == allowance_so_far(samples, is_left)
-      + samples.count(each => each == value) * allowance(samples, value)
+      + samples.count(each => each == value) * whole_value_allowance(samples, value)
 
   sum_differs_on(
     samples,
     value,
-    each => if is_left(each) { 0 } else { allowance(samples, each) },
-    each => if is_left(each) and each != value { 0 } else { allowance(samples, each) },
+    each => if is_left(each) { 0 } else { whole_value_allowance(samples, each) },
+    each => if is_left(each) and each != value { 0 } else { whole_value_allowance(samples, each) },
   )
 }
 
