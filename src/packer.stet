@@ -27,9 +27,9 @@ fn Move.new(code: u8, size: FragmentSize) -> Move {
   Move { size, rank: u16(price * rank_per_byte + (max_fragment_size - Int(size)) * 256 + code) }
 }
 
-// The moves that are open in one state. Few states have more than four, so `common` is padded to
-// that many with escapes, and trying them takes no branch that depends on the string.
-type Moves { common: [Move; 4], rare: List<Move> }
+// The moves that are open in one state. Few states have more than four, so `first_four` is padded
+// with escapes, and trying them takes no branch that depends on the string.
+type Moves { first_four: [Move; 4], extra: List<Move> }
 
 // Each fragment's lowest code.
 type Codes { fragments: ProofOnly<Fragments>, by_text: Map<List<u8>, u8> }
@@ -50,20 +50,21 @@ fn Moves.new(tail: [u8], codes: Codes) -> Moves {
   claim result.are_open(codes.fragments, tail)
   claim result.miss_none(codes.fragments, tail, max_fragment_size + 1)
 
-  var moves = Moves { common: [Move(escape, 1); 4], rare: [] }, count: Size = 1
+  var moves = Moves { first_four: [Move(escape, 1); 4], extra: [] }, count: Size = 1
   for size in 1..min(tail.size, max_fragment_size) + 1 {
     invariant moves.miss_none(codes.fragments, tail, size)
-    invariant 1 <= count <= 4 and every slot in count..4 { moves.common[slot] == Move(escape, 1) }
+    invariant 1 <= count <= 4
+      and every slot in count..4 { moves.first_four[slot] == Move(escape, 1) }
 
     code = codes.by_text.get(tail[..size]) else continue
     move = Move(code, u8(size))
     if size == 1 {
-      moves.common[0] = move  // This always beats the escape.
+      moves.first_four[0] = move  // This always beats the escape.
     } else if count < 4 {
-      moves.common[count] = move
+      moves.first_four[count] = move
       count += 1
     } else {
-      moves.rare.push(move)
+      moves.extra.push(move)
     }
   }
 
@@ -143,11 +144,11 @@ fn Packer.make_plan(self, text: [u8], edit plan: [u8]) -> Int {
 }
 
 inline fn Moves.best_rank(self, ahead: [Int; max_fragment_size], at: Size) -> Int {
-  claim @has_lowest(ahead, at, result, @rare.size)
+  claim @has_lowest(ahead, at, result, @extra.size)
 
-  var best = @common[0].rank_at(ahead, at)
-  for slot in 1..4 { best = min(best, @common[slot].rank_at(ahead, at)) }
-  for move in @rare { best = min(best, move.rank_at(ahead, at)) }
+  var best = @first_four[0].rank_at(ahead, at)
+  for slot in 1..4 { best = min(best, @first_four[slot].rank_at(ahead, at)) }
+  for move in @extra { best = min(best, move.rank_at(ahead, at)) }
   best
 }
 

@@ -32,16 +32,16 @@ spec fn Move.stands_for(self, fragments: Fragments, code: u8) -> Bool {
 }
 
 spec fn Moves.are_open(self, fragments: Fragments, tail: [u8]) -> Bool {
-  (every move in @common { move.is_open(fragments, tail) })
-    and every move in @rare { move.is_open(fragments, tail) }
+  (every move in @first_four { move.is_open(fragments, tail) })
+    and every move in @extra { move.is_open(fragments, tail) }
 }
 
 // Whether there's a move for the escape, and for each fragment under `size` bytes that fits.
 spec fn Moves.miss_none(self, fragments: Fragments, tail: [u8], size: Int) -> Bool {
-  @common[0].stands_for(fragments, escape) and every code, fragment in fragments {
+  @first_four[0].stands_for(fragments, escape) and every code, fragment in fragments {
     if fragment.size < size and tail.starts_with(fragment) {
-      (any move in @common { move.stands_for(fragments, u8(code)) })
-        or any move in @rare { move.stands_for(fragments, u8(code)) }
+      (any move in @first_four { move.stands_for(fragments, u8(code)) })
+        or any move in @extra { move.stands_for(fragments, u8(code)) }
     }
   }
 }
@@ -50,7 +50,7 @@ spec fn Move.total(self, ahead: [Int; max_fragment_size], at: Int) -> Int {
   ahead[(at + @size).floor_mod(max_fragment_size)] + @rank
 }
 
-// Whether `rank` is the lowest total of the common moves and the first `count` rare ones.
+// Whether `rank` is the lowest total of the four moves and the first `count` extra ones.
 spec fn Moves.has_lowest(
   self,
   ahead: [Int; max_fragment_size],
@@ -58,11 +58,11 @@ spec fn Moves.has_lowest(
   rank: Int,
   count: Int,
 ) -> Bool {
-  count <= @rare.size
-    and (every move in @common { rank <= move.total(ahead, at) })
-    and (every done in 0..count { rank <= @rare[done].total(ahead, at) })
-    and ((any move in @common { rank == move.total(ahead, at) })
-      or any move in @rare { rank == move.total(ahead, at) })
+  count <= @extra.size
+    and (every move in @first_four { rank <= move.total(ahead, at) })
+    and (every done in 0..count { rank <= @extra[done].total(ahead, at) })
+    and ((any move in @first_four { rank == move.total(ahead, at) })
+      or any move in @extra { rank == move.total(ahead, at) })
 }
 
 // Whether the plan is right from `start` on.
@@ -115,7 +115,7 @@ proof fn lowest_rank_is_best(
 
   require 0 <= at < text.size, is_longest(packer.matcher.tails, state, text[at..])
   require looks_ahead(fragments, text, ahead, at + 1)
-  require packer.moves[state].has_lowest(ahead, at, rank, packer.moves[state].rare.size)
+  require packer.moves[state].has_lowest(ahead, at, rank, packer.moves[state].extra.size)
 
   claim rank >= 0 and rank % 256 == best_code(fragments, text[at..], fragments.size)
   claim rank / rank_per_byte == encoding(fragments, text[at..]).size
@@ -124,7 +124,7 @@ proof fn lowest_rank_is_best(
   tail = packer.matcher.tails[state]
   best = best_code(fragments, text[at..], fragments.size)
   prove best == escape or tail.starts_with(fragments[best])
-  all = moves.common + moves.rare
+  all = moves.first_four + moves.extra
 
   prove rank <= rank_of(fragments, text[at..], best)
   if all.first_where(move => move.total(ahead, at) == rank) is some(winner) {
