@@ -1,5 +1,7 @@
 // Keeping the wrong round costs under 1% on most strings, so these tests look inside.
 import random
+import ./learner { learn }
+import ./limits { Total }
 
 // The samples' packed size in each round.
 fn sizes_by_round(samples: [[u8]]) -> List<Total> {
@@ -27,12 +29,12 @@ test "the best round is kept, and not the last" {
 
   // This is rare. If a change to learning ends it here, find a seed where it still happens.
   expect sizes[rounds - 1] > least
-  expect measure(learn(samples), samples) <= least
+  expect Offer.measured(learn(samples), samples).total <= least
 }
 
 test "the best round's table is tidied, if that packs the samples smaller still" {
   words = crowded_samples(43)
   samples = words.map(word => word[..])
   least = sizes_by_round(samples).min() else never
-  expect measure(learn(samples), samples) < least
+  expect Offer.measured(learn(samples), samples).total < least
 }

@@ -1,6 +1,6 @@
 // Why a table of single bytes keeps to the growth bound.
 
-part of learner
+part of single_bytes
 
 // If only one of the samples' bytes has no code, they grow by no more than that byte's uses.
 proof fn one_byte_left_out(fragments: Fragments, samples: [[u8]], left_out: u8) {
