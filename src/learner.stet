@@ -4,19 +4,19 @@
 // of the values themselves, whole or cut up, can beat every round.
 
 import ./bounds { is_within_growth_bound }
-import ./common
 import ./format { Fragments }
 import ./offer { Offer }
-import ./repeats
+import ./pieces
 import ./rounds
 import ./sampler
 import ./single_bytes
+import ./whole_values
 
 pub fn learn(samples: [[u8]]) -> Fragments {
   claim never panics
   claim bounds.are_kept(result, samples)
 
-  or_fixed_list(rounds.grow(samples), samples)
+  choose(rounds.grow(samples), samples)
 }
 
 // Like `learn`, but the rounds only read some of the strings.
@@ -33,29 +33,21 @@ pub fn learn_for_column(strings: [[u8]]) -> Fragments {
     if bytes.total < grown.total { grown = bytes }
   }
 
-  or_fixed_list(grown, strings)
+  choose(grown, strings)
 }
 
-// Returns the table that was grown, unless a table of a fixed list is sure to beat it.
-fn or_fixed_list(take grown: Offer, samples: [[u8]]) -> Fragments {
+// Returns the table that was grown, unless it misses a bound that a table of a fixed list keeps.
+// Those tables offer their bounds as their totals. They aren't measured, since the index of one can
+// take a third as long as all the rounds.
+fn choose(take grown: Offer, samples: [[u8]]) -> Fragments {
   proved require grown.holds_for(samples) and is_within_growth_bound(grown.total, samples)
   claim never panics
   claim bounds.packed_total(result, samples) <= grown.total
   claim bounds.are_kept(result, samples)
 
-  // A list's table isn't measured, since its index can take a third as long as all the rounds.
-  var best = grown.fragments, max_size = grown.total
-  if repeats.fixed_list(samples) is some(list) and list.max_packed_size < max_size {
-    best = single_bytes.fill_spare_room(list.fragments, samples)
-    max_size = list.max_packed_size
-    proof repeats.covered_samples_keep_the_promise(best, samples)
-  }
-
-  if common.pieces_to_beat(samples, max_size) is some(pieces) {
-    spec times = pieces.times
-    best = single_bytes.fill_spare_room(pieces.fragments, samples)
-    proof common.covered_samples_keep_the_promise(best, samples, times)
-  }
-
-  best
+  // The total only falls, so a bound that's been met stays met.
+  var best = grown
+  if whole_values.offer_below(best.total, samples) is some(offer) { best = offer }
+  if pieces.offer_below(best.total, samples) is some(offer) { best = offer }
+  best.fragments
 }

@@ -1,23 +1,30 @@
-// Why a fixed list's fragments are found whenever they fit, and keep to the promised size.
+// Why the repeated samples are found whenever they fit, and keep to the whole-value bound.
 
-part of repeats
+part of whole_values
 
-spec fn is_short(sample: [u8]) -> Bool { 1 <= sample.size <= max_fragment_size }
+spec fn is_counted(sample: [u8]) -> Bool { 1 <= sample.size <= max_fragment_size }
 
-// Whether `sightings` has just the short samples, each with the number of times that it's given.
-spec fn are_sightings(sightings: Map<[u8], Int>, samples: [[u8]]) -> Bool {
+// Whether `counts` has just the samples that are counted, each with the times that it's given.
+spec fn are_counts(counts: Counts, samples: [[u8]]) -> Bool {
   (every sample in samples {
-    if is_short(sample) { sightings.has(sample) }
+    if is_counted(sample) { counts.has(sample) }
   })
-    and every sample, count in sightings {
-      is_short(sample) and count >= 1 and count == samples.count(each => each == sample)
+    and every sample, count in counts {
+      is_counted(sample) and count >= 1 and count == samples.count(each => each == sample)
     }
 }
 
-// Whether these are the bytes and the total size of the samples that aren't short.
-spec fn are_long_strays(bytes: [Bool; 256], size: Int, samples: [[u8]]) -> Bool {
-  size == samples.sum(sample => if is_short(sample) { 0 } else { sample.size }) and every byte: u8 {
-    bytes[byte] == any sample in samples { not is_short(sample) and sample.has(byte) }
+// Whether `seen` has just the bytes of the samples that aren't counted.
+spec fn are_uncounted_bytes(seen: [Bool; 256], samples: [[u8]]) -> Bool {
+  every byte: u8 {
+    seen[byte] == any sample in samples { not is_counted(sample) and sample.has(byte) }
+  }
+}
+
+// Whether `seen` has only strays' bytes, and has all of them apart from the strays that are left.
+spec fn are_stray_bytes(seen: [Bool; 256], samples: [[u8]], is_left: fn([u8]) -> Bool) -> Bool {
+  (every byte: u8 { not seen[byte] or is_stray_byte(samples, byte) }) and every sample in samples {
+    is_left(sample) or is_repeated(samples, sample) or sample.all(byte => seen[byte])
   }
 }
 
@@ -31,9 +38,20 @@ spec fn allowance_so_far(samples: [[u8]], is_left: fn([u8]) -> Bool) -> Int {
   samples.sum(sample => if is_left(sample) { 0 } else { whole_value_allowance(samples, sample) })
 }
 
-pub proof fn covered_samples_keep_the_promise(fragments: Fragments, samples: [[u8]]) {
+// Whether a table has each repeated sample, and each byte of the strays.
+spec fn covers(fragments: Fragments, samples: [[u8]]) -> Bool {
+  every sample in samples {
+    if is_repeated(samples, sample) {
+      fragments.has(sample)
+    } else {
+      every byte in sample { fragments.has([byte]) }
+    }
+  }
+}
+
+proof fn covered_samples_keep_the_bound(fragments: Fragments, samples: [[u8]]) {
   require covers(fragments, samples)
-  claim samples.sum(sample => encoding(fragments, sample).size) <= whole_value_bound(samples)
+  claim packed_total(fragments, samples) <= whole_value_bound(samples)
 
   prove every sample in samples {
     encoding(fragments, sample).size <= whole_value_allowance(samples, sample)

@@ -1,31 +1,31 @@
-// Cuts the samples that are given most often into *pieces* of 16 bytes, to make a table of.
+// Offers the table that keeps the piece bound, for a fixed list of values of any size, such as
+// UUIDs. It has each common sample, cut into *pieces* of 16 bytes, and sets no codes aside for the
+// strays, so they can't crowd the list out.
 //
 // A sample is *common* if it's given at least some number of times. The fewer times that is, the
-// more is promised, so the fewest are used with which the pieces fit. Unlike in repeats.stet, the
-// other samples get no codes set aside, so at worst they double, and they can't crowd the list out.
+// more is promised, so the fewest are used with which the pieces fit. whole_values.stet does the
+// same job for the whole-value bound, and bounds.stet says why both are needed.
 
-part proofs/common
+part proofs/pieces
 
 import ./bounds {
-  is_common, is_within_piece_bound, piece_allowance, piece_bound, piece_count, pieces_needed,
+  is_common, is_within_piece_bound, packed_total, piece_allowance, piece_bound, piece_count,
+  pieces_needed,
 }
 import ./format { Fragment, Fragments, encoding, max_fragment_size, max_fragments }
 import ./limits { Total, max_list_size }
+import ./offer { Offer }
+import ./single_bytes
 
 // How many times each different sample is given.
 type Counts = Map<[u8], Int>
 type Tally = MapEntry<[u8], Int>
 
-// Any table with these fragments keeps to the bound for samples that are given this many times.
-pub data Pieces { fragments: Fragments, times: Int }
-
-// Returns the common samples' pieces, unless a packed total of `total` keeps to the bound already.
-pub fn pieces_to_beat(samples: [[u8]], total: Total) -> Pieces? {
+// Offers a smaller total than `total`, unless that keeps to the bound already.
+pub fn offer_below(total: Total, samples: [[u8]]) -> Offer? {
   claim never panics
-  claim if result is some(pieces) {
-    covers(pieces.fragments, samples, pieces.times)
-      and piece_bound(samples, pieces.times) < total
-      and is_within_piece_bound(piece_bound(samples, pieces.times), samples)
+  claim if result is some(offer) {
+    offer.holds_for(samples) and offer.total < total and is_within_piece_bound(offer.total, samples)
   } else {
     is_within_piece_bound(total, samples)
   }
@@ -34,16 +34,14 @@ pub fn pieces_to_beat(samples: [[u8]], total: Total) -> Pieces? {
   var common = counts.entry_list()
   times = keep_common(edit common)
   proof fewest_times_promise_most(counts, samples, times)
+  bound = bound_for(samples, counts, times)
+  if total <= bound { return none }
 
-  var promised: Total = 0
-  for at, sample in samples {
-    invariant promised == samples[..at].sum(each => piece_allowance(samples, each, times))
-
-    promised += if counts[sample] >= times { pieces_in(sample) } else { 2 * sample.size }
-  }
-
-  if total <= promised { return none }
-  Pieces { fragments: cut_up(common), times }
+  needed = cut_up(common)
+  prove covers(needed, samples, times)
+  fragments = single_bytes.fill_spare_room(needed, samples)
+  proof covered_samples_keep_the_bound(fragments, samples, times)
+  Offer { fragments, total: bound }
 }
 
 // Counting millions of different samples takes time and memory. All but a table's worth of them are
@@ -103,6 +101,21 @@ fn keep_common(edit tallies: List<Tally>) -> Int {
   times
 }
 
+fn bound_for(samples: [[u8]], counts: Counts, times: Int) -> Total {
+  proved require are_counts(counts, samples)
+  claim never panics
+  claim result == piece_bound(samples, times)
+
+  var bound: Total = 0
+  for at, sample in samples {
+    invariant bound == samples[..at].sum(each => piece_allowance(samples, each, times))
+
+    bound += if counts[sample] >= times { pieces_in(sample) } else { 2 * sample.size }
+  }
+
+  bound
+}
+
 fn cut_up(common: [Tally]) -> Fragments {
   proved require pieces_of(common) <= max_fragments
   claim never panics
@@ -127,12 +140,3 @@ fn cut_up(common: [Tally]) -> Fragments {
 }
 
 fn pieces_in(sample: [u8]) -> Int { sample.size.ceil_div(max_fragment_size) }
-
-// The rest of this file defines a term for the claims.
-
-// Whether a table has each piece of each common sample.
-pub spec fn covers(fragments: Fragments, samples: [[u8]], times: Int) -> Bool {
-  every sample in samples {
-    not is_common(samples, sample, times) or has_pieces(fragments, sample)
-  }
-}

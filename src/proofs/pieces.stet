@@ -1,6 +1,6 @@
 // Why the pieces that are found keep to the bound for every number of times whose pieces fit.
 
-part of common
+part of pieces
 
 spec fn piece(sample: [u8], at: Int) -> [u8] {
   require 0 <= at < piece_count(sample)
@@ -25,9 +25,16 @@ spec fn given_at_least(tallies: [Tally], times: Int) -> [Tally] {
 
 spec fn pieces_of(tallies: [Tally]) -> Int { tallies.sum(tally => piece_count(tally.key)) }
 
-pub proof fn covered_samples_keep_the_promise(fragments: Fragments, samples: [[u8]], times: Int) {
+// Whether a table has each piece of each common sample.
+spec fn covers(fragments: Fragments, samples: [[u8]], times: Int) -> Bool {
+  every sample in samples {
+    not is_common(samples, sample, times) or has_pieces(fragments, sample)
+  }
+}
+
+proof fn covered_samples_keep_the_bound(fragments: Fragments, samples: [[u8]], times: Int) {
   require covers(fragments, samples, times)
-  claim samples.sum(sample => encoding(fragments, sample).size) <= piece_bound(samples, times)
+  claim packed_total(fragments, samples) <= piece_bound(samples, times)
 
   prove every sample in samples {
     encoding(fragments, sample).size <= piece_allowance(samples, sample, times)
