@@ -15,14 +15,14 @@ fn sizes_by_round(samples: [[u8]]) -> List<Total> {
 }
 
 // More words than a table can hold, even whole, each used twice, so the rounds keep trading them.
-fn crowded_samples(seed: Int) -> List<List<u8>> {
+fn too_many_words(seed: Int) -> List<List<u8>> {
   var rng = random.new(seed)
   words = List.filled_by(256, _ => List.filled_by(8, _ => u8(rng.below(128))))
   words + words
 }
 
 test "the best round is kept, and not the last" {
-  words = crowded_samples(43)
+  words = too_many_words(43)
   samples = words.map(word => word[..])
   sizes = sizes_by_round(samples)
   least = sizes.min() else never
@@ -33,7 +33,7 @@ test "the best round is kept, and not the last" {
 }
 
 test "the best round's table is tidied, if that packs the samples smaller still" {
-  words = crowded_samples(43)
+  words = too_many_words(43)
   samples = words.map(word => word[..])
   least = sizes_by_round(samples).min() else never
   expect Offer.measured(learn(samples), samples).total < least

@@ -2,10 +2,7 @@
 import cores
 import random
 import shortpack { Column, Table }
-
-fn check(holds: Bool, problem: Str) {
-  if not holds { panic("{problem}") }
-}
+import ./checks { check }
 
 fn main() {
   var rng = random.new(1)

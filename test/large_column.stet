@@ -1,12 +1,9 @@
 // Takes a column of a million 50-byte strings through every call, and prints how long each took.
 import random
 import shortpack { Column }
+import ./checks { check }
 
 const count = 1_000_000
-
-fn check(holds: Bool, problem: Str) {
-  if not holds { panic("{problem}") }
-}
 
 fn time_of<E>(work: fn() fails E) -> Duration fails E {
   start = Clock.monotonic()

@@ -1,5 +1,4 @@
 // What the tests of columns share.
-import random
 import shortpack { BadPosition, Column, Table }
 
 pub const six_strings: List<Text> = ["abcd", "abc", "ab", "", "abcd", "xab"]
@@ -28,15 +27,13 @@ pub fn expect_searches_match(column: Column, strings: [[u8]], key: [u8]) {
   expect column.find_starting_with(key) == positions.filter(at => strings[at].starts_with(key))
 }
 
-pub fn column_of(strings: [List<u8>]) -> Column { Column.of(strings.map(text => text[..])) }
+// Adds packed bytes to a column and to its model, or expects them to be refused as `unpack` does.
+pub fn add_packed_to_both(edit column: Column, edit model: List<List<u8>>, packed: [u8]) {
+  text = column.table.unpack(packed) catch expected {
+    expect column.add_packed(packed) fails found and found == expected
+    return
+  }
 
-pub fn order_number(number: Int) -> List<u8> { copy "ORD-2026-{number.zero_pad(7)}".bytes }
-
-pub fn address(number: Int) -> List<u8> { copy "user{number}@example.com".bytes }
-
-pub fn draw_uuids(seed: Int, count: Size) -> List<List<u8>> {
-  var rng = random.new(seed)
-  List.filled_by(count, _ => {
-    [8, 4, 4, 4, 12].map(digits => rng.below(16.pow(digits)).hex(digits)).join("-").into_bytes()
-  })
+  expect column.add_packed(packed) == model.size
+  model.push(text)
 }

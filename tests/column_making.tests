@@ -1,7 +1,8 @@
 // Making a column from a list, for which it learns a table.
 import random
 import shortpack { BadPosition, Column }
-import ./column_helpers { address, column_of, expect_holds, order_number }
+import ./column_helpers { expect_holds }
+import ./helpers { address, column_of, draw_words, order_number }
 
 test "sorted order numbers pack well, and a prefix finds a run of them" {
   set_time_limit(120s)
@@ -20,13 +21,8 @@ test "two kinds in alternation both pack well, and the same list gives the same 
 
 test "a fixed list is learned whole, however rare its values are" {
   set_time_limit(120s)
-  var rng = random.new(1), different = Set<List<u8>>()
-  while different.size < 200 {
-    different.add(List.filled_by(14, _ => u8('a' + rng.below(26))))
-  }
-
-  words = different.keys()
-  var strings = List.filled(99_602, words[0]) + words[1..] + words[1..]
+  words = draw_words(1, 200, 14)
+  var strings = List.filled(99_602, words[0]) + words[1..] + words[1..], rng = random.new(1)
   if each(false, true) { rng.shuffle(edit strings) }
   expect column_of(strings).packed_total() == 100_000
 }

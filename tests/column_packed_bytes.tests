@@ -1,8 +1,7 @@
 // Passing strings into and out of a column while they're packed.
 import shortpack { BadPosition, Column, Table }
-import ./column_helpers {
-  address, column_of, expect_holds, expect_searches_match, order_number, small_column,
-}
+import ./column_helpers { add_packed_to_both, expect_holds, expect_searches_match, small_column }
+import ./helpers { address, column_of, every_string, order_number }
 
 test "a position's packed bytes have no size or mark around them" {
   column = small_column()
@@ -91,26 +90,15 @@ test "a spelling that pack wouldn't write is kept as pack would write it" {
 
 // The bytes are each of the table's codes, the first that it lacks, and the escape.
 test "every short run of bytes is added as it unpacks, or refused as unpack refuses it" {
-  var runs: List<List<u8>> = [[]]
-  for at in 0..259 {
-    for byte in [u8(0), 1, 2, 3, 4, 255] { runs.push(runs[at] + [byte]) }
-  }
-
+  bytes: List<u8> = [0, 1, 2, 3, 4, 255]
   table = Table.of([[0, 1], [0], [1], [0]])
   var column = Column.new(table), model = List<List<u8>>()
-  for packed in runs {
-    text = table.unpack(packed) catch expected {
-      expect column.add_packed(packed) fails found and found == expected
-      continue
-    }
-
-    expect column.add_packed(packed) == model.size
-    model.push(text)
-  }
+  for packed in every_string(bytes, 4) { add_packed_to_both(edit column, edit model, packed) }
+  expect column.table.fragments == table.fragments
 
   strings = model.map(text => text[..])
   loaded = Column.load(column.save())
   expect_holds(column, strings)
   expect_holds(loaded, strings)
-  for key in runs[..43] { expect_searches_match(column, strings, key) }
+  for key in every_string(bytes, 2) { expect_searches_match(column, strings, key) }
 }

@@ -1,7 +1,6 @@
 import shortpack { Column, Table }
-import ./column_helpers {
-  address, column_of, draw_uuids, expect_holds, expect_searches_match, order_number,
-}
+import ./column_helpers { add_packed_to_both, expect_holds, expect_searches_match }
+import ./helpers { address, column_of, draw_uuids, given, order_number }
 
 test "a column whose strings have drifted becomes the one that they'd make afresh" {
   set_time_limit(120s)
@@ -24,7 +23,7 @@ test "a column whose strings have drifted becomes the one that they'd make afres
 test "relearning finds a fixed list of long values that were added later" {
   set_time_limit(120s)
   uuids = draw_uuids(1, 60)
-  strings = List.filled_by(1000, at => order_number(at)) + List.filled(800, uuids).flatten()
+  strings = List.filled_by(1000, at => order_number(at)) + given(uuids, 800)
   var column = column_of(strings[..1000])
   for text in strings[1000..] { column.add(text) }
 
@@ -64,16 +63,6 @@ fn bytes_of(word: Word) -> List<u8> {
     :long => "ab".bytes.repeat(20) + List.filled_by(200, at => u8(at))
     else => copy word.name.bytes
   }
-}
-
-fn add_packed_to_both(edit column: Column, edit model: List<List<u8>>, packed: [u8]) {
-  text = column.table.unpack(packed) catch expected {
-    expect column.add_packed(packed) fails found and found == expected
-    return
-  }
-
-  expect column.add_packed(packed) == model.size
-  model.push(text)
 }
 
 test "a column agrees with a plain list, whatever is done to it" (steps: Steps) {

@@ -1,6 +1,6 @@
-import crc
 import shortpack { BadColumn, Column, Table }
 import ./column_helpers { expect_holds, expect_searches_match, six_strings, small_column }
+import ./helpers { with_checksum }
 
 // Columns that users have saved must go on loading. The checksum here came from Python's zlib.
 const version_1: [u8] = [
@@ -43,12 +43,6 @@ test "a column with any byte changed is refused" {
   }
 }
 
-fn with_checksum(start: [u8]) -> List<u8> {
-  var bytes = copy start
-  bytes.put_le32(crc.crc32(0, bytes))
-  bytes
-}
-
 test "a column that's cut short or has a byte added is refused, even if its checksum matches" {
   saved = small_column().save()
   for size in 0..3 { expect Column.load(saved[..size]) fails :not_a_column }
@@ -75,26 +69,26 @@ test "a saved column isn't a table, and a saved table isn't a column" {
 }
 
 // A column with these records, and a table of "ab", "a", "b" and "a" again.
-fn forged(records: [u8]) -> List<u8> {
+fn forged_column(records: [u8]) -> List<u8> {
   var bytes = concat(["SPC", [1]])
   bytes.put_le64(u64(28 + records.size))
   with_checksum(concat([bytes, [4, 9, 0, 2, 'a', 'b', 1, 'a', 1, 'b', 1, 'a'], records]))
 }
 
 test "forged strings that pack wouldn't have written are refused" {
-  expect_holds(Column.load(forged([1, 0, 1, 1])), ["ab", "a"])
-  expect Column.load(forged([2, 1, 2])) fails :damaged
-  expect Column.load(forged([2, 255, 'a'])) fails :damaged
-  expect Column.load(forged([1, 3])) fails :damaged
-  expect Column.load(forged([1, 4])) fails :damaged
-  expect Column.load(forged([1, 255, 1, 0])) fails :damaged
+  expect_holds(Column.load(forged_column([1, 0, 1, 1])), ["ab", "a"])
+  expect Column.load(forged_column([2, 1, 2])) fails :damaged
+  expect Column.load(forged_column([2, 255, 'a'])) fails :damaged
+  expect Column.load(forged_column([1, 3])) fails :damaged
+  expect Column.load(forged_column([1, 4])) fails :damaged
+  expect Column.load(forged_column([1, 255, 1, 0])) fails :damaged
 }
 
 test "forged sizes are refused" {
-  expect Column.load(forged([2, 0])) fails :damaged
-  expect Column.load(forged([255, 1, 0])) fails :damaged
-  expect Column.load(forged([255, 1, 0, 0, 0, 0, 0, 0, 0])) fails :damaged
-  expect Column.load(forged(List.filled(9, u8(255)))) fails :damaged
+  expect Column.load(forged_column([2, 0])) fails :damaged
+  expect Column.load(forged_column([255, 1, 0])) fails :damaged
+  expect Column.load(forged_column([255, 1, 0, 0, 0, 0, 0, 0, 0])) fails :damaged
+  expect Column.load(forged_column(List.filled(9, u8(255)))) fails :damaged
 }
 
 test "with any byte forged, a column is refused or else reads and searches correctly" {

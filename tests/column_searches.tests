@@ -1,5 +1,6 @@
 import shortpack { Column, Table }
 import ./column_helpers { expect_searches_match, small_column }
+import ./helpers { every_string }
 
 test "a search for equals finds each copy, and no string that only begins alike" {
   column = small_column()
@@ -19,11 +20,7 @@ test "a prefix is found wherever the strings' fragments end" {
 
 // The letters are a code, the padding after a fragment and the escape, so none may be mistaken.
 test "every short string of three awkward bytes is found as a plain search finds it" {
-  var strings: List<List<u8>> = [[]]
-  for at in 0..121 {
-    for byte in [u8(0), 1, 255] { strings.push(strings[at] + [byte]) }
-  }
-
+  strings = every_string([0, 1, 255], 5)
   fragments: List<List<u8>> = [[1, 255], [1, 255, 0], [0, 1], [1], [255, 255, 255], [0, 1]]
   var column = Column.new(Table.of(fragments[..each(0, 3, 6)].map(fragment => fragment[..])))
   for text in strings { column.add(text) }

@@ -1,26 +1,10 @@
 // Samples from a fixed list of values are learned whole, or in pieces of 16 bytes, if they fit.
 import random
 import shortpack { Table }
-import ./column_helpers { column_of, draw_uuids }
-
-fn learned_from(samples: [List<u8>]) -> Table { Table.learn(samples.map(sample => sample[..])) }
+import ./helpers { column_of, draw_uuids, draw_words, given, learned_from }
 
 fn packed_total(table: Table, samples: [List<u8>]) -> Int {
   samples.sum(sample => table.pack(sample).size)
-}
-
-// Different words of random lowercase letters.
-fn draw_words(seed: Int, count: Size, size: Size) -> List<List<u8>> {
-  var rng = random.new(seed), words = Set<List<u8>>()
-  while words.size < count {
-    words.add(List.filled_by(size, _ => u8('a' + rng.below(26))))
-  }
-
-  words.keys()
-}
-
-fn given(words: List<List<u8>>, times: Size) -> List<List<u8>> {
-  List.filled(times, words).flatten()
 }
 
 test "200 words that are each given ten times pack to a byte each, and so do their letters" {
@@ -131,7 +115,7 @@ test "one stray doesn't cost a full table of words their codes" {
   expect_total_at_most(given(draw_words(1, 255, 16), 400) + [copy "?".bytes], 102_002)
 }
 
-test "nor do rare words that are each given twice" {
+test "rare words that are each given twice don't cost the common words their codes" {
   set_time_limit(120s)
   words = draw_words(1, 300, 14)
   expect_total_at_most(given(words[..200], 500) + given(words[200..], 2), 105_600)

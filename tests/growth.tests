@@ -1,8 +1,7 @@
 // How much strings can grow when there's little to learn from them.
 import random
 import shortpack { Table }
-
-fn learned_from(samples: [List<u8>]) -> Table { Table.learn(samples.map(sample => sample[..])) }
+import ./helpers { learned_from }
 
 fn growth(table: Table, texts: [List<u8>]) -> Int {
   texts.sum(text => table.pack(text).size - text.size)

@@ -1,5 +1,6 @@
 import random
 import shortpack { Table }
+import ./helpers { learned_from }
 
 fn fragments_of(table: Table) -> List<Text> { table.fragments.map(each => each.utf8_lossy()) }
 
@@ -74,24 +75,24 @@ test "any samples give distinct fragments from them, whatever their order" (draw
 
 // These compete for a full table, and many would save as much as each other. With 120 strays, the
 // words and the strays' bytes don't all fit, so only joins can make the table.
-fn crowded_samples(seed: Int, strays: Size) -> List<List<u8>> {
+fn words_among_noise(seed: Int, strays: Size) -> List<List<u8>> {
   var rng = random.new(seed)
   words = List.filled_by(60, _ => rng.bytes(5))
   words + words + List.filled_by(strays, _ => rng.bytes(5))
 }
 
 test "the samples' order doesn't decide what gets into a full table" {
-  var samples = crowded_samples(1, each(60, 120)), rng = random.new(2)
-  table = Table.learn(samples.map(sample => sample[..]))
+  var samples = words_among_noise(1, each(60, 120)), rng = random.new(2)
+  table = learned_from(samples)
   expect table.fragments.size == 255
 
   rng.shuffle(edit samples)
-  expect Table.learn(samples.map(sample => sample[..])).fragments == table.fragments
+  expect learned_from(samples).fragments == table.fragments
 }
 
 test "a full table has no fragment that was joined from one sighting, or across samples" {
-  samples = crowded_samples(3, each(60, 120))
-  joined = Table.learn(samples.map(sample => sample[..])).fragments.filter(each => each.size > 1)
+  samples = words_among_noise(3, each(60, 120))
+  joined = learned_from(samples).fragments.filter(each => each.size > 1)
   expect not joined.is_empty()
   expect joined.all(fragment => samples.count(sample => sample.contains(fragment)) >= 2)
 }

@@ -44,7 +44,7 @@ test "a packed string holds little more than its bytes, whether it shrank or gre
   keep_packed(table, text[..size], 1000, 1000 * allowed)
 }
 
-type Source = made | loaded | relearned
+type ColumnSource = made | loaded | relearned
 
 // A limit only sees the peak, so this is allocated once the column is made, to set a higher one.
 const ballast_size = 64 << 20
@@ -58,7 +58,7 @@ test "a large column of short strings takes at most its packed total and two byt
   strings = List.filled_by(560_000, at => runs[at % 50].bytes)
   made = Column.of(strings)
   saved = made.save()
-  source = each(Source.all)
+  source = each(ColumnSource.all)
 
   limit = made.packed_total() + 2 * strings.size + ballast_size
   _ = tasks.isolated(limits: tasks.Limits { memory: limit }, () => {

@@ -1,3 +1,4 @@
+// Packing and unpacking, with tables that are chosen by hand or at random.
 import random
 import shortpack { Table }
 
@@ -32,6 +33,27 @@ test "pack_into appends" {
   var out: List<u8> = [7]
   Table.of(["ab"]).pack_into("abc", edit out)
   expect out == [7, 0, 255, 'c']
+}
+
+test "codes unpack to their fragments, and an escape to the byte after it" {
+  table = Table.of(["www.", "0123456789abcdef"])
+  expect table.unpack([]).is_empty()
+  expect table.unpack([0, 255, 'x', 1, 0]) == "www.x0123456789abcdefwww.".bytes
+  expect table.unpack([255, 255, 255, 0]) == [255, 0]
+}
+
+test "bytes that aren't a packed string are refused" {
+  table = Table.of(["www."])
+  expect table.unpack([0, 1]) fails :unknown_code(1)
+  expect table.unpack([255, 255, 255]) fails :unfinished_escape(2)
+}
+
+test "unpack_into appends, unless it fails" {
+  table = Table.of(["www."])
+  var out = copy "at ".bytes
+  table.unpack_into([0], edit out)
+  expect table.unpack_into([0, 0, 9], edit out) fails :unknown_code(2)
+  expect out == "at www.".bytes
 }
 
 // A way to encode a string, with the number of bytes that each of its codes covers.

@@ -1,5 +1,5 @@
-import crc
 import shortpack { Fragments, Table }
+import ./helpers { with_checksum }
 
 // Tables that users have saved must go on loading. The checksum here came from Python's zlib.
 const version_1: [u8] = ['S', 'P', 'K', 1, 2, 4, 'w', 'w', 'w', '.', 1, 'a', 0x2b, 0xca, 0x85, 0x35]
@@ -59,12 +59,8 @@ test "a version is only reported of bytes that are long enough to be a table" {
   expect Table.load(concat(["SPK", [2, 0, 0, 0, 0, 0]])) fails :unknown_version(2)
 }
 
-// `body` is the count and the fragments.
-fn with_checksum(body: [u8]) -> List<u8> {
-  var bytes = concat(["SPK", [1], body])
-  bytes.put_le32(crc.crc32(0, bytes))
-  bytes
-}
+// A table with this count and these fragments after its version, and a checksum that matches.
+fn forged_table(body: [u8]) -> List<u8> { with_checksum(concat(["SPK", [1], body])) }
 
 // Each wrong size is also tried with a checksum that matches, as one could by chance.
 fn expect_only_its_own_size_loads(saved: [u8], more: [u8]) {
@@ -73,13 +69,11 @@ fn expect_only_its_own_size_loads(saved: [u8], more: [u8]) {
   expect Table.load(concat([saved, saved])) fails :damaged
 
   body = saved[4..saved.size - 4]
-  expect with_checksum(body) == saved
-  for size in 0..body.size {
-    expect Table.load(with_checksum(body[..size])) fails :damaged
-  }
+  expect forged_table(body) == saved
+  for size in 0..body.size { expect Table.load(forged_table(body[..size])) fails :damaged }
 
-  expect Table.load(with_checksum(concat([body, more]))) fails :damaged
-  expect Table.load(with_checksum(saved[4..])) fails :damaged
+  expect Table.load(forged_table(concat([body, more]))) fails :damaged
+  expect Table.load(forged_table(saved[4..])) fails :damaged
 }
 
 type Extra = List<u8> where it.size > 0
@@ -97,10 +91,10 @@ test "the smallest and the largest table are damaged at any other size" {
 }
 
 test "nonsense with the right checksum is refused" {
-  expect Table.load(with_checksum([1, 1, 'a'])).fragments.size == 1
-  expect Table.load(with_checksum([2, 1, 'a'])) fails :damaged
-  expect Table.load(with_checksum([0, 1, 'a'])) fails :damaged
-  expect Table.load(with_checksum([1, 2, 'a'])) fails :damaged
-  expect Table.load(with_checksum([1, 0])) fails :damaged
-  expect Table.load(with_checksum(concat([[1, 17], "0123456789abcdefg"]))) fails :damaged
+  expect Table.load(forged_table([1, 1, 'a'])).fragments.size == 1
+  expect Table.load(forged_table([2, 1, 'a'])) fails :damaged
+  expect Table.load(forged_table([0, 1, 'a'])) fails :damaged
+  expect Table.load(forged_table([1, 2, 'a'])) fails :damaged
+  expect Table.load(forged_table([1, 0])) fails :damaged
+  expect Table.load(forged_table(concat([[1, 17], "0123456789abcdefg"]))) fails :damaged
 }

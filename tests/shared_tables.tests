@@ -2,7 +2,8 @@
 import random
 import shortpack { Column, Table }
 import tasks
-import ./column_helpers { expect_holds, order_number }
+import ./column_helpers { expect_holds }
+import ./helpers { order_number }
 
 fn draw_paths(count: Size) -> List<Text> {
   var rng = random.new(1)
@@ -39,9 +40,9 @@ test "2,000 columns of one path take little memory, and relearning one changes n
 }
 
 // Each way to come by a table.
-type Source = chosen | learned | loaded | made_column | loaded_column | relearned_column
+type TableSource = chosen | learned | loaded | made_column | loaded_column | relearned_column
 
-fn table_from(source: Source, fragments: [[u8]]) -> Table {
+fn table_from(source: TableSource, fragments: [[u8]]) -> Table {
   samples = fragments + fragments
   match source {
     :chosen => Table.of(fragments)
@@ -64,7 +65,7 @@ test "an empty column takes at most 25 KB, whatever its table and wherever that 
   var rng = random.new(1)
   size = each(1, 5, 16)
   fragments = List.filled_by(each(10, 255), _ => rng.bytes(size))
-  table = table_from(each(Source.all), fragments.map(fragment => fragment[..]))
+  table = table_from(each(TableSource.all), fragments.map(fragment => fragment[..]))
 
   _ = tasks.isolated(limits: tasks.Limits { memory: 200 * 25_000 }, () => {
     var columns: List<Column> = [Column.new(table)]
