@@ -3,8 +3,9 @@
 
 import ./shortpack { Column, Table }
 import ./src/bounds
+import ./src/checksum
 import ./src/format
-import ./src/saved
+import ./src/saved_table
 
 pub proof fn any_string_round_trips(table: Table, text: [u8]) {
   claim table.unpack(table.pack(text)) == text
@@ -131,7 +132,7 @@ pub proof fn a_changed_byte_is_refused(table: Table, bytes: [u8], at: Size, byte
   require bytes == table.save().with_item_at(at, byte)
   claim Table.load(bytes) fails _
 
-  saved.change_is_noticed(table.save(), at, byte)
+  checksum.change_is_noticed(table.save(), at, byte)
 }
 
 pub proof fn a_table_cut_short_is_refused(table: Table, size: Size) {
@@ -139,7 +140,12 @@ pub proof fn a_table_cut_short_is_refused(table: Table, size: Size) {
   claim Table.load(table.save()[..size]) fails _
 
   if Table.load(table.save()[..size]) returns loaded {
-    saved.none_starts_another(table.save()[..size], loaded.fragments, table.save(), table.fragments)
+    saved_table.none_starts_another(
+      table.save()[..size],
+      loaded.fragments,
+      table.save(),
+      table.fragments,
+    )
   }
 }
 
@@ -148,7 +154,7 @@ pub proof fn bytes_after_a_table_are_refused(table: Table, bytes: [u8]) {
   claim Table.load(bytes) fails _
 
   if Table.load(bytes) returns loaded {
-    saved.none_starts_another(table.save(), table.fragments, bytes, loaded.fragments)
+    saved_table.none_starts_another(table.save(), table.fragments, bytes, loaded.fragments)
   }
 }
 
@@ -184,7 +190,7 @@ pub proof fn a_column_with_a_changed_byte_is_refused(
   require bytes == column.save().with_item_at(at, byte)
   claim Column.load(bytes) fails _
 
-  saved.change_is_noticed(column.save(), at, byte)
+  checksum.change_is_noticed(column.save(), at, byte)
 }
 
 pub proof fn a_column_cut_short_is_refused(column: Column, size: Size) {

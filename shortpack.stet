@@ -10,15 +10,15 @@ import ./src/learner
 import ./src/limits { max_list_size }
 import ./src/packer { Packer }
 import ./src/records { Records }
-import ./src/saved
 import ./src/saved_column
+import ./src/saved_table
 import ./src/unpacker { Unpacker }
 
 pub type Fragment = format.Fragment
 pub type Fragments = format.Fragments
 
 pub type BadPacked = unpacker.BadPacked
-pub type BadTable = saved.BadTable
+pub type BadTable = saved_table.BadTable
 
 // `too_many` has the number of fragments, and `bad_size` has the position of the one at fault.
 pub type BadFragments = too_many(Size) | bad_size(Size)
@@ -126,20 +126,20 @@ pub fn Table.unpack_into(self, packed: [u8], edit out: List<u8>) fails BadPacked
 pub fn Table.save(self) -> List<u8> {
   claim never panics
   claim terminates
-  claim saved.is_saved(result, @fragments)
+  claim saved_table.is_saved(result, @fragments)
   claim result.size <= 4344
 
-  saved.write(@fragments)
+  saved_table.write(@fragments)
 }
 
 // Reads a table that was saved, which then packs and unpacks just as the original does.
 pub fn Table.load(bytes: [u8]) -> Table fails BadTable {
   claim never panics
   claim terminates
-  claim if succeeds { saved.is_saved(bytes, result.fragments) }
+  claim if succeeds { saved_table.is_saved(bytes, result.fragments) }
   claim every fragments: Fragments {
-    if saved.is_saved(bytes, fragments) { succeeds and result.fragments == fragments }
+    if saved_table.is_saved(bytes, fragments) { succeeds and result.fragments == fragments }
   }
 
-  Table.build(saved.read(bytes))
+  Table.build(saved_table.read(bytes))
 }
