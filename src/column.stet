@@ -288,27 +288,9 @@ fn Column.repack(take table: Table, body: [u8]) -> Column? {
   var column = Column(table), rest = body, text = List<u8>()
   while not rest.is_empty() {
     decreases rest.size
-    invariant every strings: List<List<u8>> {
-      if body == records_of(fragments, strings) {
-        column.strings.size <= strings.size
-          and column.strings == strings[..column.strings.size]
-          and rest == records_of(fragments, strings[column.strings.size..])
-      }
-    }
+    invariant is_loaded_up_to(fragments, body, column.strings, rest)
 
-    spec done = column.strings.size
-    prove every strings: List<List<u8>> {
-      if body == records_of(fragments, strings) {
-        done < strings.size
-          and records.cut(rest) is some((first, others))
-          and format.is_packed(fragments, first)
-          and format.unpacked(fragments, first) == strings[done]
-          and others == records_of(fragments, strings[done + 1..])
-      }
-    } by {
-      first_string(fragments, strings[done..], rest)
-    }
-
+    proof next_string(fragments, body, column.strings, rest)
     (packed, after) = try records.cut(rest)
     text.clear()
     column.table.unpack_into(packed, edit text) catch _ { return none }
