@@ -107,9 +107,7 @@ fn bound_for(samples: [[u8]], counts: Counts, times: Int) -> Total {
   claim result == piece_bound(samples, times)
 
   var bound: Total = 0
-  for at, sample in samples {
-    invariant bound == samples[..at].sum(each => piece_allowance(samples, each, times))
-
+  for sample in samples {
     bound += if counts[sample] >= times { pieces_in(sample) } else { 2 * sample.size }
   }
 

@@ -23,6 +23,7 @@ pub fn grow(samples: [[u8]]) -> Offer {
   var best = Offer.measured(single_bytes.all_but_rarest(samples), samples), tidied = best.fragments
   var survey = Survey([], samples)
   for round in 0..rounds {
+    // The best table's total was measured, and it's no worse than that of the single bytes.
     invariant best.total == packed_total(best.fragments, samples)
     invariant is_within_growth_bound(best.total, samples)
 

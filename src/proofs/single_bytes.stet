@@ -18,7 +18,6 @@ proof fn one_byte_left_out(fragments: Fragments, samples: [[u8]], left_out: u8) 
       uses(samples, byte) == sample.count(each => each == byte) + uses(samples[1..], byte)
     }
 
-    prove every byte: u8 { uses(samples[1..], byte) >= 0 }
     one_byte_left_out(fragments, samples[1..], left_out)
     format.only_bytes_without_a_code_grow(fragments, sample)
     prove every byte in sample { sample.count(each => each == byte) > 0 }
