@@ -33,9 +33,9 @@ pub spec fn uses(samples: [[u8]], byte: u8) -> Int {
 }
 
 // The other two bounds are for a fixed list of values, among other samples that are *strays*.
-// Neither follows from the other. The whole-value bound lets no stray grow, but it's only for
-// values of up to 16 bytes, and needs a code for each of the strays' bytes. The piece bound is for
-// values of any size and needs no such codes, but it lets the strays double.
+// Neither follows from the other. The whole-value bound allows the strays only their own size, but
+// it's just for values of up to 16 bytes, and needs a code for each of the strays' bytes. The piece
+// bound is for values of any size and needs no such codes, but it lets the strays double.
 
 // The whole-value bound: if there are codes enough, a repeated sample takes one byte each time that
 // it's given, and the strays take no more than their size.

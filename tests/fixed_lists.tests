@@ -63,7 +63,7 @@ test "a little spare room goes to the commonest bytes, and a tie to the lowest" 
   expect table.fragments.filter(fragment => fragment.size == 1).flatten().sorted() == "XZ".bytes
 }
 
-// The most that README.md lets the samples pack to, or none where it promises nothing.
+// The most that README.md's whole-value bound allows, or none where it promises nothing.
 fn promised_total(samples: [List<u8>]) -> Int? {
   var repeated = List<List<u8>>(), other_bytes = List<u8>()
   for sample in samples {
@@ -161,7 +161,7 @@ test "one string of 255 pieces that's given twice fills the table" {
   expect column.packed_total() == 510 and column.table.save().size == 4344
 }
 
-// The least that README.md's rule for common samples promises, with N from 2 to 7.
+// The least that README.md's piece bound promises, with N from 2 to 7.
 fn common_total(samples: [List<u8>]) -> Int {
   var counts = Map<List<u8>, Int>()
   for sample in samples { counts.increment(sample) }
